@@ -1,0 +1,14 @@
+# Notes
+
+## Open questions about the spec
+- **Which tree and which tiles?** The spec names neither. The planner uses the tree and proofs of RFC 6962, and the tiles of Go's checksum database and of C2SP's tlog-tiles.
+- **Does a held tile stand in for the one above it?** A full tile's root is also a hash in the tile above. The spec gives each node one tile, by division, so the planner asks for that tile even if the client could work the hash out from one that it holds. "Minimal" means minimal under that rule.
+- **Does a plan include the tiles that authenticate other tiles?** No, since the spec says that no returned tile lacks a needed hash. A client that wants to mark a whole tile as verified may have to fetch more.
+
+## Rules that must always hold
+1. A plan is for the proof that I asked for: the right hashes, in the right order.
+2. Every hash that my proof needs lies in a tile that I'm told to fetch or already hold, at the position that I'm given.
+3. I'm never told to fetch a tile that has no needed hash, a tile that I already hold, or the same tile twice.
+4. I'm never told to fetch a tile that the log can't have published at that size.
+5. An unverified tile never counts as held, unless I make the call that says so.
+6. Consistency between two equal sizes needs no tiles.
