@@ -8,18 +8,34 @@ pub type Count = Int where it >= 0
 // The entries from start up to, but not including, end. A subtree is named by the entries below it.
 pub data Span { start: Count, end: Count }
 
+pub type Level = Int where 0 <= it <= 62
+
+// The root of a complete subtree of 2^level entries. Leaves are at level 0, and each level's nodes
+// are numbered from 0.
+pub data Node { level: Level, index: Count }
+
+pub spec fn Node.start(self) -> Int { @index << @level }
+pub spec fn Node.end(self) -> Int { (@index + 1) << @level }
+
+// Whether the span starts on a boundary of the largest complete subtree that it has room for.
+pub spec fn is_aligned(start: Int, end: Int) -> Bool {
+  0 <= start < end <= Int.max_value() and start % (1 << ((end - start).bit_width() - 1)) == 0
+}
+
 // Returns the subtrees whose hashes prove that an entry is in the tree, from the leaf to the root.
 pub fn inclusion_proof(entry: Count, size: Count) -> List<Span> {
   require entry < size
   claim result == rfc6962.path(entry, 0, size)
+  claim every span in result { is_aligned(span.start, span.end) and span.end <= size }
 
   var proof = List<Span>(), start: Count = 0, end = size
   while end - start > 1 {
-    invariant start <= entry < end
+    invariant start <= entry < end <= size and is_aligned(start, end)
+    invariant every span in proof { is_aligned(span.start, span.end) and span.end <= size }
     invariant rfc6962.path(entry, start, end) + proof == rfc6962.path(entry, 0, size)
     decreases end - start
 
-    middle = start + left_size(end - start)
+    middle = split_point(start, end)
     if entry < middle {
       proof.insert(0, Span { start: middle, end })
       end = middle
@@ -36,17 +52,19 @@ pub fn inclusion_proof(entry: Count, size: Count) -> List<Span> {
 pub fn consistency_proof(old_size: Count, new_size: Count) -> List<Span> {
   require old_size <= new_size
   claim result == rfc6962.consistency(old_size, new_size)
+  claim every span in result { is_aligned(span.start, span.end) and span.end <= new_size }
 
   if old_size == 0 { return [] }
 
   var proof = List<Span>(), start: Count = 0, end = new_size
   while end > old_size {
-    invariant start < old_size <= end
+    invariant start < old_size <= end <= new_size and is_aligned(start, end)
+    invariant every span in proof { is_aligned(span.start, span.end) and span.end <= new_size }
     invariant rfc6962.subproof(old_size, start, end) + proof
       == rfc6962.subproof(old_size, 0, new_size)
     decreases end - start
 
-    middle = start + left_size(end - start)
+    middle = split_point(start, end)
     if old_size <= middle {
       proof.insert(0, Span { start: middle, end })
       end = middle
@@ -61,10 +79,58 @@ pub fn consistency_proof(old_size: Count, new_size: Count) -> List<Span> {
   proof
 }
 
-// Returns how many of a subtree's entries are below its left child.
-fn left_size(size: Int) -> Int {
-  require size > 1
-  claim result == rfc6962.largest_power_of_two_below(size)
+// Returns the complete subtrees that make up a subtree, from left to right. There's more than one
+// only at the tree's right edge, where a hash changes as the log grows, so that no tile stores it.
+pub fn Span.nodes(self) -> List<Node> {
+  proved require is_aligned(@start, @end)
+  claim not result.is_empty()
+  claim result[0].start() == @start and result[result.size - 1].end() == @end
+  claim every i in 1..result.size {
+    result[i].start() == result[i - 1].end() and result[i].level < result[i - 1].level
+  }
 
-  1 << ((size - 1).bit_width() - 1)
+  claim every node in result { node.end() <= @end }
+
+  var nodes = List<Node>(), start = @start
+  while start < @end {
+    invariant start == @end or is_aligned(start, @end)
+    invariant if nodes.last() is some(last) {
+      nodes[0].start() == @start and last.end() == start and @end - start < (1 << last.level)
+    } else {
+      start == @start
+    }
+
+    invariant every i in 1..nodes.size {
+      nodes[i].start() == nodes[i - 1].end() and nodes[i].level < nodes[i - 1].level
+    }
+
+    invariant every node in nodes { node.end() <= @end }
+    decreases @end - start
+
+    node = largest_node(start, @end)
+    nodes.push(node)
+    start += 1 << node.level
+  }
+
+  nodes
+}
+
+// Returns the largest complete subtree that begins at start and doesn't pass end.
+fn largest_node(start: Count, end: Count) -> Node {
+  proved require is_aligned(start, end)
+  claim result.start() == start and result.end() == start + (1 << result.level)
+  claim (1 << result.level) <= end - start < 2 * (1 << result.level)
+  claim result.end() == end or is_aligned(result.end(), end)
+
+  level = (end - start).bit_width() - 1
+  Node { level, index: start >> level }
+}
+
+// Returns the first entry below a subtree's right child.
+fn split_point(start: Count, end: Count) -> Count {
+  require end - start > 1
+  claim result == start + rfc6962.largest_power_of_two_below(end - start)
+  claim if is_aligned(start, end) { is_aligned(start, result) and is_aligned(result, end) }
+
+  start + (1 << ((end - start - 1).bit_width() - 1))
 }

@@ -37,3 +37,13 @@ test "the largest tree has a hash for each of its 63 levels" {
   expect proof.size == 63
   expect proof.last() == span(1 << 62, Int.max_value())
 }
+
+test "a complete subtree is one node" {
+  expect h.nodes() == [Node { level: 1, index: 1 }]
+  expect j.nodes() == [Node { level: 0, index: 6 }]
+}
+
+test "a subtree at the right edge is a node for each bit of its size" {
+  expect l.nodes() == [Node { level: 1, index: 2 }, Node { level: 0, index: 6 }]
+  expect span(1 << 62, Int.max_value()).nodes().size == 62
+}
