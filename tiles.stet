@@ -1,0 +1,55 @@
+// How a tree is cut into tiles, and where in them each node's hash sits.
+//
+// A tile of height h covers h levels of the tree, and stores only the lowest of them, as a row of
+// up to 2^h hashes. The levels above that row are worked out from it.
+
+import ./tree { Count, Level, Node }
+
+// A taller tile's width wouldn't fit in an Int.
+pub type Height = Int where 1 <= it <= 62
+
+// Tiles at level 0 store the leaves' hashes, and each level's tiles are numbered from 0.
+pub data Tile { level: Level, index: Count }
+
+// A node's hash is the root of the count hashes that begin at position in the tile. The count is a
+// power of two, and if it's 1 then the tile stores the node's hash itself.
+pub data Location { node: Node, tile: Tile, position: Count, count: Count }
+
+// Returns how many hashes a full tile stores.
+pub fn full_width(height: Height) -> Count {
+  claim result == 1 << height
+
+  1 << height
+}
+
+pub fn locate(node: Node, height: Height) -> Location {
+  proved require node.end() <= Int.max_value()
+  claim result.node == node and result.is_right(height)
+
+  // The rule as the spec gives it.
+  claim result.tile.level == node.level / height
+  claim result.tile.index == (node.index << (node.level % height)) / (1 << height)
+
+  levels_above_row = node.level % height
+  first = node.index << levels_above_row
+  width = full_width(height)
+  Location {
+    node,
+    tile: Tile { level: node.level / height, index: first / width },
+    position: first % width,
+    count: 1 << levels_above_row,
+  }
+}
+
+// The first entry below the hash at a position in a tile.
+pub spec fn Tile.entry_at(self, position: Int, height: Height) -> Int {
+  ((@index << height) + position) << (@level * height)
+}
+
+// The location is inside its tile, and has just the hashes that are over its node's entries.
+pub spec fn Location.is_right(self, height: Height) -> Bool {
+  @count >= 1
+    and @position + @count <= 1 << height
+    and @tile.entry_at(@position, height) == @node.start()
+    and @tile.entry_at(@position + @count, height) == @node.end()
+}
