@@ -41,6 +41,30 @@ pub fn locate(node: Node, height: Height) -> Location {
   }
 }
 
+// Returns how many hashes a tile has in a tree of this size. Only the last tile of a level can have
+// fewer than a full tile, and a log publishes it under that width.
+pub fn Tile.width_at(self, size: Count, height: Height) -> Count {
+  proved require @has_hashes(1, size, height)
+  claim @has_width(result, size, height)
+  claim every n: Int { @has_hashes(n, size, height) == (1 <= n <= result) }
+
+  hashes_in_level = size >> (@level * height)
+  min(hashes_in_level - @index * full_width(height), full_width(height))
+}
+
+// In a tree of this size the tile has at least n hashes: it has room for them, and the entries
+// below them have all been added.
+pub spec fn Tile.has_hashes(self, n: Int, size: Int, height: Height) -> Bool {
+  opaque
+
+  1 <= n <= 1 << height and @entry_at(n, height) <= size
+}
+
+// In a tree of this size the tile exists, and has exactly this many hashes.
+pub spec fn Tile.has_width(self, width: Int, size: Int, height: Height) -> Bool {
+  @has_hashes(width, size, height) and not @has_hashes(width + 1, size, height)
+}
+
 // The first entry below the hash at a position in a tile.
 pub spec fn Tile.entry_at(self, position: Int, height: Height) -> Int {
   ((@index << height) + position) << (@level * height)

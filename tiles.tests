@@ -24,3 +24,12 @@ test "the tallest tiles reach the ends of the largest tree" {
   expect place(level: 61, index: 2, height: 62) == (0, 1, 0, 1 << 61)
   expect place(level: 0, index: Int.max_value() - 1, height: 62) == (0, 1, (1 << 62) - 2, 1)
 }
+
+// This is the example in C2SP's tlog-tiles.
+test "the tiles of a tree of 70,000 entries" {
+  expect Tile { level: 0, index: 272 }.width_at(70_000, 8) == 256
+  expect Tile { level: 0, index: 273 }.width_at(70_000, 8) == 112
+  expect Tile { level: 1, index: 0 }.width_at(70_000, 8) == 256
+  expect Tile { level: 1, index: 1 }.width_at(70_000, 8) == 17
+  expect Tile { level: 2, index: 0 }.width_at(70_000, 8) == 1
+}
