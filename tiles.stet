@@ -72,6 +72,8 @@ pub spec fn Tile.entry_at(self, position: Int, height: Height) -> Int {
 
 // The location is inside its tile, and has just the hashes that are over its node's entries.
 pub spec fn Location.is_right(self, height: Height) -> Bool {
+  opaque
+
   @count >= 1
     and @position + @count <= 1 << height
     and @tile.entry_at(@position, height) == @node.start()
