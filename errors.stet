@@ -1,9 +1,12 @@
 // The reasons that there may be no plan.
 
+import ./tiles { Tile }
+
 pub type PlanError =
   | bad_height(height: Int)
   | no_such_entry(entry: Int, size: Int)
   | bad_sizes(old_size: Int, new_size: Int)
+  | bad_held_width(tile: Tile, width: Int)
 
 PlanError is Shown {
   fn text(self) -> Text {
@@ -11,6 +14,8 @@ PlanError is Shown {
       :bad_height(height) => "a tile's height has to be from 1 to 62, and not {height}"
       :no_such_entry(entry, size) => "a tree of size {size} has no entry {entry}"
       :bad_sizes(old_size, new_size) => "a tree can't grow from size {old_size} to {new_size}"
+      :bad_held_width(tile, width) =>
+        "tile {tile.index} of level {tile.level} can't hold {width} hashes"
     }
   }
 }

@@ -20,6 +20,8 @@ pub fn Request.size(self) -> Int {
   }
 }
 
+pub fn parts_of(proof: [ProofHash]) -> List<Location> { proof.flat_map(hash => hash.parts) }
+
 pub fn locate_proof(request: Request, height: Height) -> List<ProofHash> fails PlanError {
   claim succeeds == request.is_valid()
   claim if succeeds { is_proof_for(result, request, height) }

@@ -41,6 +41,28 @@ pub fn locate(node: Node, height: Height) -> Location {
   }
 }
 
+// Returns how many hashes a copy of the tile has to have to include this location.
+pub fn Location.end(self) -> Int { @position + @count }
+
+// Returns the tiles that the locations are in, and how many hashes a copy of each has to have.
+pub fn needed_widths(locations: [Location]) -> Map<Tile, Int> {
+  claim every location in locations {
+    result.get(location.tile) is some(width) and location.end() <= width
+  }
+
+  claim every tile, width in result {
+    any location in locations { location.tile == tile and location.end() == width }
+  }
+
+  var widths = Map<Tile, Int>()
+  for location in locations {
+    edit width = widths.get_or_insert(location.tile, location.end())
+    width = max(width, location.end())
+  }
+
+  widths
+}
+
 // Returns how many hashes a tile has in a tree of this size. Only the last tile of a level can have
 // fewer than a full tile, and a log publishes it under that width.
 pub fn Tile.width_at(self, size: Count, height: Height) -> Count {
@@ -78,4 +100,10 @@ pub spec fn Location.is_right(self, height: Height) -> Bool {
     and @position + @count <= 1 << height
     and @tile.entry_at(@position, height) == @node.start()
     and @tile.entry_at(@position + @count, height) == @node.end()
+}
+
+pub proof fn location_exists(location: Location, size: Count, height: Height) {
+  require location.is_right(height), location.node.end() <= size
+  claim location.tile.has_hashes(1, size, height)
+  claim location.tile.has_hashes(location.position + location.count, size, height)
 }

@@ -1,0 +1,58 @@
+fn tile(level: Level, index: Count) -> Tile { Tile { level, index } }
+
+fn copy_of(level: Level, index: Count, width: Count) -> TileCopy {
+  TileCopy { tile: tile(level, index), width }
+}
+
+fn held_in(store: Map<Tile, Held>, wanted: Tile) -> Held { store.get(wanted) else Held {} }
+
+test "a client that holds nothing fetches each needed tile once, at its published width" {
+  found = plan(8, :inclusion(entry: 1000, size: 70_000))
+  expect found.fetch
+    == [copy_of(0, 3, 256), copy_of(1, 0, 256), copy_of(1, 1, 17), copy_of(0, 273, 112)]
+  expect found.verified.is_empty()
+}
+
+test "a tile on the entry's path isn't fetched if it has no needed hash" {
+  // Entry 256 is alone in its tile, and the client can hash the entry itself.
+  expect plan(8, :inclusion(entry: 256, size: 257)).fetch == [copy_of(1, 0, 1)]
+}
+
+test "equal sizes need no tiles, and the lookup isn't asked" (size: Count, height: Height) {
+  found = plan(height, :consistency(size, size), _ => panic("the lookup was asked"))
+  expect found == Plan { proof: [] }
+}
+
+test "a verified tile isn't fetched" {
+  store = Map.of_pairs([(tile(1, 0), Held { verified: 256 })])
+  found = plan(8, :inclusion(entry: 1000, size: 70_000), wanted => held_in(store, wanted))
+  expect found.fetch == [copy_of(0, 3, 256), copy_of(1, 1, 17), copy_of(0, 273, 112)]
+  expect found.verified == [copy_of(1, 0, 256)]
+}
+
+test "a copy from another tree size counts exactly if it has the needed hashes" {
+  // This proof needs the first 6 of the tile's 7 hashes.
+  width = each(0..=256)
+  found = plan(8, :inclusion(entry: 6, size: 7), _ => Held { verified: width })
+  expect found.fetch == if width < 6 { [copy_of(0, 0, 7)] } else { [] }
+}
+
+test "a height that no tile can have is refused" {
+  height = each(Int.min_value(), -1, 0, 63, Int.max_value())
+  expect plan(height, :consistency(5, 5)) fails :bad_height(_)
+}
+
+test "a lookup that claims more hashes than a tile has room for is refused" {
+  expect plan(8, :inclusion(entry: 0, size: 2), _ => Held { verified: 257 }) fails :bad_held_width(
+    _,
+    257,
+  )
+}
+
+data DiskError {}
+
+fn broken_lookup(_tile: Tile) -> Held { fail DiskError {} }
+
+test "a lookup's failure reaches the caller" {
+  expect plan(8, :inclusion(entry: 0, size: 2), broken_lookup) fails DiskError {}
+}
