@@ -70,6 +70,10 @@ pub spec fn Request.is_valid(self) -> Bool {
   }
 }
 
+pub spec fn Request.has_equal_sizes(self) -> Bool {
+  self is :consistency(old_size, new_size) and old_size == new_size
+}
+
 pub spec fn Request.rfc_proof(self) -> [Span] {
   require @is_valid()
 

@@ -20,18 +20,24 @@ pub type Request = requests.Request
 pub type Span = tree.Span
 pub type Tile = tiles.Tile
 
-// How many of a tile's hashes the client holds, counted from the tile's start. They're verified if
-// the client has checked them against a signed tree head.
-pub data Held { verified: Count = 0 }
+// The widths of the client's copies of a tile, in hashes, or 0 where it has no such copy. A copy is
+// verified if the client has checked it against a signed tree head.
+pub data Held { verified: Count = 0, unverified: Count = 0 }
 
 // A tile with its first width hashes. The last tile of a level gets wider as the log grows.
 pub data TileCopy { tile: Tile, width: Count }
 
 // Each tile that the proof needs is in just one of the lists. A tile to fetch has its width at the
 // requested size, and a held one has the width that the lookup gave.
-pub data Plan { proof: List<ProofHash>, fetch: List<TileCopy> = [], verified: List<TileCopy> = [] }
+pub data Plan {
+  proof: List<ProofHash>,
+  fetch: List<TileCopy> = [],
+  verified: List<TileCopy> = [],
+  unverified: List<TileCopy> = [],
+}
 
-// Plans a proof. The lookup is called once for each tile that the proof needs.
+// Plans a proof, and counts only verified tiles as held. The lookup is called once for each tile
+// that the proof needs.
 pub fn plan<E>(
   height: Int,
   request: Request,
@@ -40,6 +46,7 @@ pub fn plan<E>(
   claim if succeeds { result.answers(request, height) }
 
   // A tile counts as held only as far as it's verified, and is fetched only if that isn't enough.
+  claim if succeeds { result.unverified.is_empty() }
   claim if succeeds {
     every one in result.verified { one.width == held(one.tile).verified }
   }
@@ -48,13 +55,41 @@ pub fn plan<E>(
     every one in result.fetch { result.needs_more(one.tile, held(one.tile).verified) }
   }
 
-  claim if request is :consistency(old_size, new_size) and old_size == new_size and succeeds {
-    result.proof.is_empty() and result.copies().is_empty()
+  claim if succeeds and request.has_equal_sizes() { result.copies().is_empty() }
+  claim if can_plan(height, request)
+      and every tile: Tile { held(tile) returns answer and answer.verified <= 1 << height } {
+    succeeds
   }
 
-  claim if 1 <= height <= 62
-      and request.is_valid()
-      and every tile: Tile { held(tile) returns answer and answer.verified <= 1 << height } {
+  make_plan(height, request, tile => Held { verified: held(tile).verified })
+}
+
+// Plans a proof as plan does, but uses an unverified copy of a tile if no verified one is enough.
+pub restricted fn plan_trusting_cache<E>(
+  height: Int,
+  request: Request,
+  held: readonly fn(Tile) -> Held fails E,
+) -> Plan fails PlanError | E {
+  weakens "Whoever can write to the cache chooses the hashes that a proof is built from."
+
+  claim if succeeds { result.answers(request, height) }
+  claim if succeeds { result.uses_best_copies(held) }
+  claim if succeeds and request.has_equal_sizes() { result.copies().is_empty() }
+  claim if can_plan(height, request)
+      and every tile: Tile { held(tile) returns answer and answer.widest() <= 1 << height } {
+    succeeds
+  }
+
+  make_plan(height, request, held)
+}
+
+fn make_plan<E>(height: Int, request: Request, held: readonly fn(Tile) -> Held fails E) -> Plan
+    fails PlanError | E {
+  claim if succeeds { result.answers(request, height) }
+  claim if succeeds { result.uses_best_copies(held) }
+  claim if succeeds and request.has_equal_sizes() { result.copies().is_empty() }
+  claim if can_plan(height, request)
+      and every tile: Tile { held(tile) returns answer and answer.widest() <= 1 << height } {
     succeeds
   }
 
@@ -93,14 +128,22 @@ fn choose_copies<E>(
   }
 
   claim if succeeds {
+    every one in result.unverified {
+      needs.get(one.tile) is some(needed)
+        and held(one.tile).verified < needed <= one.width
+        and one.width == held(one.tile).unverified
+    }
+  }
+
+  claim if succeeds {
     every one in result.fetch {
       needs.get(one.tile) is some(needed)
-        and needed > held(one.tile).verified
+        and needed > held(one.tile).widest()
         and one.tile.has_width(one.width, size, height)
     }
   }
 
-  claim if every tile: Tile { held(tile) returns answer and answer.verified <= 1 << height } {
+  claim if every tile: Tile { held(tile) returns answer and answer.widest() <= 1 << height } {
     succeeds
   }
 
@@ -110,10 +153,13 @@ fn choose_copies<E>(
       plan.times_listed(other) <= if _rest.has(other) { 0 } else { 1 }
     }
 
-    width = held(tile).verified
-    if width > tiles.full_width(height) { fail PlanError.bad_held_width(tile, width) }
-    if width >= needed {
-      plan.verified.push(TileCopy { tile, width })
+    Held { verified, unverified } = held(tile)
+    widest = max(verified, unverified)
+    if widest > tiles.full_width(height) { fail PlanError.bad_held_width(tile, widest) }
+    if verified >= needed {
+      plan.verified.push(TileCopy { tile, width: verified })
+    } else if unverified >= needed {
+      plan.unverified.push(TileCopy { tile, width: unverified })
     } else {
       plan.fetch.push(TileCopy { tile, width: tile.width_at(size, height) })
     }
@@ -125,8 +171,16 @@ fn choose_copies<E>(
 // The lookup of a client that has no tiles.
 pub fn nothing_held(_tile: Tile) -> Held { Held {} }
 
+pub spec fn can_plan(height: Int, request: Request) -> Bool {
+  1 <= height <= 62 and request.is_valid()
+}
+
+pub spec fn Held.widest(self) -> Int { max(@verified, @unverified) }
+
 // What's true of a plan, whichever tiles count as held.
 pub spec fn Plan.answers(self, request: Request, height: Int) -> Bool {
+  opaque
+
   1 <= height <= 62
     and requests.is_proof_for(@proof, request, height)
     and (every part in parts_of(@proof) { @has_copy(part.tile, part.end()) })
@@ -137,7 +191,22 @@ pub spec fn Plan.answers(self, request: Request, height: Int) -> Bool {
     and @lists_no_tile_twice()
 }
 
-pub spec fn Plan.copies(self) -> [TileCopy] { @fetch + @verified }
+// A verified copy comes first, then an unverified one, and a tile is fetched if neither is enough.
+pub spec fn Plan.uses_best_copies<E>(self, held: fn(Tile) -> Held fails E) -> Bool {
+  (every one in @verified {
+    held(one.tile) returns answer and one.width == answer.verified
+  })
+    and (every one in @unverified {
+      held(one.tile) returns answer
+        and one.width == answer.unverified
+        and @needs_more(one.tile, answer.verified)
+    })
+    and every one in @fetch {
+      held(one.tile) returns answer and @needs_more(one.tile, answer.widest())
+    }
+}
+
+pub spec fn Plan.copies(self) -> [TileCopy] { @fetch + @verified + @unverified }
 
 pub spec fn Plan.has_copy(self, tile: Tile, width: Int) -> Bool {
   any one in @copies() { one.tile == tile and one.width >= width }
@@ -152,5 +221,7 @@ pub spec fn Plan.lists_no_tile_twice(self) -> Bool {
 }
 
 pub spec fn Plan.times_listed(self, tile: Tile) -> Int {
-  @fetch.count(one => one.tile == tile) + @verified.count(one => one.tile == tile)
+  @fetch.count(one => one.tile == tile)
+    + @verified.count(one => one.tile == tile)
+    + @unverified.count(one => one.tile == tile)
 }

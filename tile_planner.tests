@@ -56,3 +56,40 @@ fn broken_lookup(_tile: Tile) -> Held { fail DiskError {} }
 test "a lookup's failure reaches the caller" {
   expect plan(8, :inclusion(entry: 0, size: 2), broken_lookup) fails DiskError {}
 }
+
+test "an unverified tile is fetched again by default" {
+  found = plan(8, :inclusion(entry: 0, size: 7), _ => Held { unverified: 7 })
+  expect found.fetch == [copy_of(0, 0, 7)]
+  expect found.verified.is_empty() and found.unverified.is_empty()
+}
+
+test "a damaged cache can't stop a default plan" {
+  found = plan(8, :inclusion(entry: 0, size: 7), _ => Held { unverified: 9999 })
+  expect found.fetch == [copy_of(0, 0, 7)]
+}
+
+test "a client that trusts its cache doesn't fetch an unverified tile" {
+  found =
+    plan_trusting_cache(8, :inclusion(entry: 0, size: 7), _ => Held { verified: 3, unverified: 7 })
+  expect found.unverified == [copy_of(0, 0, 7)]
+  expect found.fetch.is_empty() and found.verified.is_empty()
+}
+
+test "a verified copy is preferred to a wider unverified one" {
+  found = plan_trusting_cache(8, :inclusion(entry: 0, size: 7), _ => Held {
+    verified: 7,
+    unverified: 256,
+  })
+
+  expect found.verified == [copy_of(0, 0, 7)]
+  expect found.fetch.is_empty() and found.unverified.is_empty()
+}
+
+test "a trusted cache's copy still has to be wide enough, and possible" {
+  request = Request.inclusion(entry: 0, size: 7)
+  expect plan_trusting_cache(8, request, _ => Held { unverified: 6 }).fetch == [copy_of(0, 0, 7)]
+  expect plan_trusting_cache(8, request, _ => Held { unverified: 257 }) fails :bad_held_width(
+    _,
+    257,
+  )
+}
