@@ -1,0 +1,163 @@
+// Decides where each tile that a proof needs comes from.
+
+import ./errors { PlanError }
+import ./requests { ProofHash, Request, parts_of }
+import ./tiles { Height, Tile }
+import ./tree { Count }
+
+// The widths of the client's copies of a tile, in hashes, or 0 where it has no such copy. A copy is
+// verified if the client has checked it against a signed tree head.
+pub data Held { verified: Count = 0, unverified: Count = 0 }
+
+// A tile with its first width hashes. The last tile of a level gets wider as the log grows.
+pub data TileCopy { tile: Tile, width: Count }
+
+// Each tile that the proof needs is in just one of the lists. A tile to fetch has its width at the
+// requested size, and a held one has the width that the lookup gave.
+pub data Plan {
+  proof: List<ProofHash>,
+  fetch: List<TileCopy> = [],
+  verified: List<TileCopy> = [],
+  unverified: List<TileCopy> = [],
+}
+
+// Counts every copy that the lookup reports as held, whether or not it's verified.
+pub fn make_plan<E>(height: Int, request: Request, held: readonly fn(Tile) -> Held fails E) -> Plan
+    fails PlanError | E {
+  claim if succeeds { result.answers(request, height) }
+  claim if succeeds { result.uses_best_copies(held) }
+  claim if succeeds and request.has_equal_sizes() { result.copies().is_empty() }
+  claim if can_plan(height, request)
+      and every tile: Tile { held(tile) returns answer and answer.widest() <= 1 << height } {
+    succeeds
+  }
+
+  tile_height = Height.of(height) else fail PlanError.bad_height(height)
+  size = request.size()
+  proof = requests.locate_proof(request, tile_height)
+  needs = tiles.needed_widths(parts_of(proof))
+  prove every part in parts_of(proof) {
+    part.tile.has_hashes(1, size, tile_height)
+      and part.tile.has_hashes(part.end(), size, tile_height)
+  } by {
+    tiles.location_exists(part, size, tile_height)
+  }
+
+  choose_copies(proof, needs, size, tile_height, held)
+}
+
+fn choose_copies<E>(
+  take proof: List<ProofHash>,
+  needs: Map<Tile, Int>,
+  size: Count,
+  height: Height,
+  held: readonly fn(Tile) -> Held fails E,
+) -> Plan fails PlanError | E {
+  proved require every tile, needed in needs {
+    tile.has_hashes(1, size, height) and tile.has_hashes(needed, size, height)
+  }
+
+  claim if succeeds { result.proof == old proof and result.lists_no_tile_twice() }
+  claim if succeeds {
+    every tile, needed in needs { result.has_copy(tile, needed) }
+  }
+
+  claim if succeeds {
+    every one in result.verified { needs.has(one.tile) and one.width == held(one.tile).verified }
+  }
+
+  claim if succeeds {
+    every one in result.unverified {
+      needs.get(one.tile) is some(needed)
+        and held(one.tile).verified < needed <= one.width
+        and one.width == held(one.tile).unverified
+    }
+  }
+
+  claim if succeeds {
+    every one in result.fetch {
+      needs.get(one.tile) is some(needed)
+        and needed > held(one.tile).widest()
+        and one.tile.has_width(one.width, size, height)
+    }
+  }
+
+  claim if every tile: Tile { held(tile) returns answer and answer.widest() <= 1 << height } {
+    succeeds
+  }
+
+  var plan = Plan { proof }
+  for tile, needed in needs {
+    invariant every other: Tile {
+      plan.times_listed(other) <= if _rest.has(other) { 0 } else { 1 }
+    }
+
+    Held { verified, unverified } = held(tile)
+    widest = max(verified, unverified)
+    if widest > tiles.full_width(height) { fail PlanError.bad_held_width(tile, widest) }
+    if verified >= needed {
+      plan.verified.push(TileCopy { tile, width: verified })
+    } else if unverified >= needed {
+      plan.unverified.push(TileCopy { tile, width: unverified })
+    } else {
+      plan.fetch.push(TileCopy { tile, width: tile.width_at(size, height) })
+    }
+  }
+
+  plan
+}
+
+pub spec fn can_plan(height: Int, request: Request) -> Bool {
+  1 <= height <= 62 and request.is_valid()
+}
+
+pub spec fn Held.widest(self) -> Int { max(@verified, @unverified) }
+
+// What's true of a plan, whichever tiles count as held.
+pub spec fn Plan.answers(self, request: Request, height: Int) -> Bool {
+  opaque
+
+  1 <= height <= 62
+    and requests.is_proof_for(@proof, request, height)
+    and (every part in parts_of(@proof) { @has_copy(part.tile, part.end()) })
+    and (every one in @copies() {
+      any part in parts_of(@proof) { part.tile == one.tile }
+    })
+    and (every one in @fetch { one.tile.has_width(one.width, request.size(), height) })
+    and @lists_no_tile_twice()
+}
+
+// A verified copy comes first, then an unverified one, and a tile is fetched if neither is enough.
+pub spec fn Plan.uses_best_copies<E>(self, held: fn(Tile) -> Held fails E) -> Bool {
+  (every one in @verified {
+    held(one.tile) returns answer and one.width == answer.verified
+  })
+    and (every one in @unverified {
+      held(one.tile) returns answer
+        and one.width == answer.unverified
+        and @needs_more(one.tile, answer.verified)
+    })
+    and every one in @fetch {
+      held(one.tile) returns answer and @needs_more(one.tile, answer.widest())
+    }
+}
+
+pub spec fn Plan.copies(self) -> [TileCopy] { @fetch + @verified + @unverified }
+
+pub spec fn Plan.has_copy(self, tile: Tile, width: Int) -> Bool {
+  any one in @copies() { one.tile == tile and one.width >= width }
+}
+
+pub spec fn Plan.needs_more(self, tile: Tile, width: Int) -> Bool {
+  any part in parts_of(@proof) { part.tile == tile and part.end() > width }
+}
+
+pub spec fn Plan.lists_no_tile_twice(self) -> Bool {
+  every tile: Tile { @times_listed(tile) <= 1 }
+}
+
+pub spec fn Plan.times_listed(self, tile: Tile) -> Int {
+  @fetch.count(one => one.tile == tile)
+    + @verified.count(one => one.tile == tile)
+    + @unverified.count(one => one.tile == tile)
+}
