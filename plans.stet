@@ -35,7 +35,7 @@ pub fn make_plan<E>(height: Int, request: Request, held: readonly fn(Tile) -> He
   tile_height = Height.of(height) else fail PlanError.bad_height(height)
   size = request.size()
   proof = requests.locate_proof(request, tile_height)
-  needs = tiles.needed_widths(parts_of(proof))
+  needs = tiles.needed_widths(proof.flat_map(hash => hash.parts))
   prove every part in parts_of(proof) {
     part.tile.has_hashes(1, size, tile_height)
       and part.tile.has_hashes(part.end(), size, tile_height)

@@ -13,14 +13,14 @@ pub type Request = inclusion(entry: Int, size: Int) | consistency(old_size: Int,
 pub data ProofHash { entries: Span, parts: List<Location> }
 
 // Returns the size of the tree whose tiles the proof is built from.
-pub fn Request.size(self) -> Int {
+internal fn Request.size(self) -> Int {
+  claim self is :inclusion(_, size) | :consistency(_, size) and result == size
+
   match self {
     :inclusion(_, size) => size
     :consistency(_, new_size) => new_size
   }
 }
-
-pub fn parts_of(proof: [ProofHash]) -> List<Location> { proof.flat_map(hash => hash.parts) }
 
 pub fn locate_proof(request: Request, height: Height) -> List<ProofHash> fails PlanError {
   claim succeeds == request.is_valid()
@@ -82,6 +82,8 @@ pub spec fn Request.rfc_proof(self) -> [Span] {
     :consistency(old_size, new_size) => rfc6962.consistency(old_size, new_size)
   }
 }
+
+pub spec fn parts_of(proof: [ProofHash]) -> [Location] { proof.flat_map(hash => hash.parts) }
 
 // The hashes are the RFC's, in its order, and each is where it's said to be.
 pub spec fn is_proof_for(proof: [ProofHash], request: Request, height: Height) -> Bool {

@@ -3,6 +3,8 @@
 pub module
 
 must be proved
+must not panic
+must terminate
 
 import ./errors
 import ./plans { can_plan, make_plan }

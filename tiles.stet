@@ -14,21 +14,14 @@ pub data Tile { level: Level, index: Count }
 // A node's hash is the root of the count hashes that begin at position in the tile. The count is a
 // power of two, and if it's 1 then the tile stores the node's hash itself.
 pub data Location { node: Node, tile: Tile, position: Count, count: Count }
+  where position + count <= 1 << 62
 
 // Returns how many hashes a full tile stores.
-pub fn full_width(height: Height) -> Count {
-  claim result == 1 << height
-
-  1 << height
-}
+pub fn full_width(height: Height) -> Count { 1 << height }
 
 pub fn locate(node: Node, height: Height) -> Location {
   proved require node.end() <= Int.max_value()
   claim result.node == node and result.is_right(height)
-
-  // The rule as the spec gives it.
-  claim result.tile.level == node.level / height
-  claim result.tile.index == (node.index << (node.level % height)) / (1 << height)
 
   levels_above_row = node.level % height
   first = node.index << levels_above_row
@@ -40,9 +33,6 @@ pub fn locate(node: Node, height: Height) -> Location {
     count: 1 << levels_above_row,
   }
 }
-
-// Returns how many hashes a copy of the tile has to have to include this location.
-pub fn Location.end(self) -> Int { @position + @count }
 
 // Returns the tiles that the locations are in, and how many hashes a copy of each has to have.
 pub fn needed_widths(locations: [Location]) -> Map<Tile, Int> {
@@ -56,8 +46,8 @@ pub fn needed_widths(locations: [Location]) -> Map<Tile, Int> {
 
   var widths = Map<Tile, Int>()
   for location in locations {
-    edit width = widths.get_or_insert(location.tile, location.end())
-    width = max(width, location.end())
+    edit width = widths.get_or_insert(location.tile, 0)
+    width = max(width, location.position + location.count)
   }
 
   widths
@@ -65,7 +55,7 @@ pub fn needed_widths(locations: [Location]) -> Map<Tile, Int> {
 
 // Returns how many hashes a tile has in a tree of this size. Only the last tile of a level can have
 // fewer than a full tile, and a log publishes it under that width.
-pub fn Tile.width_at(self, size: Count, height: Height) -> Count {
+internal fn Tile.width_at(self, size: Count, height: Height) -> Count {
   proved require @has_hashes(1, size, height)
   claim @has_width(result, size, height)
   claim every n: Int { @has_hashes(n, size, height) == (1 <= n <= result) }
@@ -92,18 +82,24 @@ pub spec fn Tile.entry_at(self, position: Int, height: Height) -> Int {
   ((@index << height) + position) << (@level * height)
 }
 
-// The location is inside its tile, and has just the hashes that are over its node's entries.
+// How many hashes a copy of the tile has to have to include this location.
+pub spec fn Location.end(self) -> Int { @position + @count }
+
+// The location is inside the tile that the spec's division gives, and has just the hashes that are
+// over its node's entries.
 pub spec fn Location.is_right(self, height: Height) -> Bool {
   opaque
 
-  @count >= 1
-    and @position + @count <= 1 << height
+  @tile.level == @node.level / height
+    and @tile.index == (@node.index << (@node.level % height)) / (1 << height)
+    and @count >= 1
+    and @end() <= 1 << height
     and @tile.entry_at(@position, height) == @node.start()
-    and @tile.entry_at(@position + @count, height) == @node.end()
+    and @tile.entry_at(@end(), height) == @node.end()
 }
 
 pub proof fn location_exists(location: Location, size: Count, height: Height) {
   require location.is_right(height), location.node.end() <= size
   claim location.tile.has_hashes(1, size, height)
-  claim location.tile.has_hashes(location.position + location.count, size, height)
+  claim location.tile.has_hashes(location.end(), size, height)
 }

@@ -22,15 +22,28 @@ pub spec fn is_aligned(start: Int, end: Int) -> Bool {
   0 <= start < end <= Int.max_value() and start % (1 << ((end - start).bit_width() - 1)) == 0
 }
 
+spec fn times_covered(entry: Int, spans: [Span]) -> Int {
+  spans.count(span => span.start <= entry < span.end)
+}
+
 // Returns the subtrees whose hashes prove that an entry is in the tree, from the leaf to the root.
 pub fn inclusion_proof(entry: Count, size: Count) -> List<Span> {
   require entry < size
   claim result == rfc6962.path(entry, 0, size)
   claim every span in result { is_aligned(span.start, span.end) and span.end <= size }
 
+  // No other entry is left out of the proof, or counted twice.
+  claim every other in 0..size {
+    times_covered(other, result) == if other == entry { 0 } else { 1 }
+  }
+
   var proof = List<Span>(), start: Count = 0, end = size
   while end - start > 1 {
     invariant start <= entry < end <= size and is_aligned(start, end)
+    invariant every other in 0..size {
+      times_covered(other, proof) == if start <= other < end { 0 } else { 1 }
+    }
+
     invariant every span in proof { is_aligned(span.start, span.end) and span.end <= size }
     invariant rfc6962.path(entry, start, end) + proof == rfc6962.path(entry, 0, size)
     decreases end - start
@@ -54,11 +67,19 @@ pub fn consistency_proof(old_size: Count, new_size: Count) -> List<Span> {
   claim result == rfc6962.consistency(old_size, new_size)
   claim every span in result { is_aligned(span.start, span.end) and span.end <= new_size }
 
+  // No hash mixes old entries with new ones, and no new entry is left out or counted twice.
+  claim every span in result { span.end <= old_size or span.start >= old_size }
+  claim old_size == 0 or every entry in old_size..new_size { times_covered(entry, result) == 1 }
+
   if old_size == 0 { return [] }
 
   var proof = List<Span>(), start: Count = 0, end = new_size
   while end > old_size {
     invariant start < old_size <= end <= new_size and is_aligned(start, end)
+    invariant every entry in old_size..new_size {
+      times_covered(entry, proof) == if entry < end { 0 } else { 1 }
+    }
+
     invariant every span in proof { is_aligned(span.start, span.end) and span.end <= new_size }
     invariant rfc6962.subproof(old_size, start, end) + proof
       == rfc6962.subproof(old_size, 0, new_size)
@@ -81,7 +102,7 @@ pub fn consistency_proof(old_size: Count, new_size: Count) -> List<Span> {
 
 // Returns the complete subtrees that make up a subtree, from left to right. There's more than one
 // only at the tree's right edge, where a hash changes as the log grows, so that no tile stores it.
-pub fn Span.nodes(self) -> List<Node> {
+internal fn Span.nodes(self) -> List<Node> {
   proved require is_aligned(@start, @end)
   claim not result.is_empty()
   claim result[0].start() == @start and result[result.size - 1].end() == @end
