@@ -93,3 +93,41 @@ test "a trusted cache's copy still has to be wide enough, and possible" {
     257,
   )
 }
+
+port Store {
+  width_of(tile: Tile) readonly -> Count
+}
+
+type EmptyStore {}
+
+EmptyStore is Store {
+  fn width_of(self, _tile: Tile) -> Count { 0 }
+}
+
+test "the lookup is asked once about each needed tile" with Store = EmptyStore {} {
+  found = plan(8, :inclusion(entry: 1000, size: 70_000), wanted => Held {
+    verified: Store.width_of(wanted),
+  })
+
+  expect Store.width_of.calls.map(call => call.args.tile) == found.fetch.map(one => one.tile)
+}
+
+test "the largest tree can be planned at every height" {
+  height = each(1..=62)
+  size = Int.max_value()
+  n = each(0, 1, (1 << 62) - 1, 1 << 62, size - 1)
+  found = plan(height, each(Request.inclusion(n, size), Request.consistency(n + 1, size)))
+
+  // A proof only reads beside one path and along the right edge, so two tiles of each level.
+  for level in 0..=62 {
+    limit = if level <= 62 / height { 2 } else { 0 }
+    expect found.fetch.count(one => one.tile.level == level) <= limit
+  }
+}
+
+test "a refusal says what was wrong" {
+  expect "{PlanError.bad_height(0)}" == "a tile's height has to be from 1 to 62, and not 0"
+  expect "{PlanError.no_such_entry(9, 7)}" == "a tree of size 7 has no entry 9"
+  expect "{PlanError.bad_sizes(9, 7)}" == "a tree can't grow from size 9 to 7"
+  expect "{PlanError.bad_held_width(tile(1, 3), 300)}" == "tile 3 of level 1 can't hold 300 hashes"
+}

@@ -1,0 +1,180 @@
+// Plays a client against a small log. It builds each proof from only the tiles in the plan, and
+// checks it by the algorithms of RFC 9162, which share nothing with the planner.
+//
+// A hash here is the text of its subtree, as in "((0 1) 2)", so that two can't collide.
+
+import tile_planner { Held, Plan, Request, Tile, TileCopy, plan, plan_trusting_cache }
+
+fn join(left: Str, right: Str) -> Text { "({left} {right})" }
+
+fn root_of(hashes: [Text]) -> Text {
+  if hashes.size == 1 { return hashes[0] }
+  var half = 1
+  while half * 2 < hashes.size { half *= 2 }
+  join(root_of(hashes[..half]), root_of(hashes[half..]))
+}
+
+fn leaves(size: Int) -> List<Text> { List.filled_by(size, entry => "{entry}") }
+
+// Returns the tiles that a log of this size serves.
+fn publish(size: Int, height: Int) -> Map<Tile, List<Text>> {
+  var tiles = Map<Tile, List<Text>>(), row = leaves(size), level = 0
+  while not row.is_empty() {
+    var above = List<Text>(), index = 0
+    for hashes in row.chunks(1 << height) {
+      tiles[Tile { level, index }] = copy hashes
+      if hashes.size == 1 << height { above.push(root_of(hashes)) }
+      index += 1
+    }
+
+    row = above
+    level += 1
+  }
+
+  tiles
+}
+
+// Builds a proof from the plan's tiles, and expects each of them to be used.
+fn build_proof(found: Plan, tiles: Map<Tile, List<Text>>) -> List<Text> {
+  var proof = List<Text>(), used = Set<Tile>()
+  for hash in found.proof {
+    var parts = List<Text>()
+    for part in hash.parts {
+      row = tiles.get(part.tile) else panic("a needed tile isn't in the plan")
+      parts.push(root_of(row[part.position..part.position + part.count]))
+      used.add(part.tile)
+    }
+
+    var root = parts.pop() else panic("a hash has no parts")
+    while parts.pop() is some(left) { root = join(left, root) }
+    proof.push(root)
+  }
+
+  expect used.size == tiles.size
+  proof
+}
+
+// RFC 9162, section 2.1.3.2.
+fn verify_inclusion(entry: Int, size: Int, proof: [Text]) -> Bool {
+  var node = entry, last = size - 1, root = "{entry}"
+  for hash in proof {
+    if last == 0 { return false }
+    if node % 2 == 1 or node == last {
+      root = join(hash, root)
+      while node % 2 == 0 and node != 0 {
+        node /= 2
+        last /= 2
+      }
+    } else {
+      root = join(root, hash)
+    }
+
+    node /= 2
+    last /= 2
+  }
+
+  last == 0 and root == root_of(leaves(size))
+}
+
+// RFC 9162, section 2.1.4.2.
+fn verify_consistency(old_size: Int, new_size: Int, proof: [Text]) -> Bool {
+  if old_size == 0 or old_size == new_size { return proof.is_empty() }
+
+  var path = copy proof, node = old_size - 1, last = new_size - 1
+  if old_size.is_power_of_two() { path.insert(0, root_of(leaves(old_size))) }
+  while node % 2 == 1 {
+    node /= 2
+    last /= 2
+  }
+
+  var old_root = path[0], new_root = path[0]
+  for hash in path[1..] {
+    if last == 0 { return false }
+    if node % 2 == 1 or node == last {
+      old_root = join(hash, old_root)
+      new_root = join(hash, new_root)
+      while node % 2 == 0 and node != 0 {
+        node /= 2
+        last /= 2
+      }
+    } else {
+      new_root = join(new_root, hash)
+    }
+
+    node /= 2
+    last /= 2
+  }
+
+  last == 0 and old_root == root_of(leaves(old_size)) and new_root == root_of(leaves(new_size))
+}
+
+fn verify(request: Request, proof: [Text]) -> Bool {
+  match request {
+    :inclusion(entry, size) => verify_inclusion(entry, size, proof)
+    :consistency(old_size, new_size) => verify_consistency(old_size, new_size, proof)
+  }
+}
+
+// Adds the listed tiles, and expects each to be new and to have exactly the listed width.
+fn load(edit tiles: Map<Tile, List<Text>>, wanted: [TileCopy], source: Map<Tile, List<Text>>) {
+  for one in wanted {
+    hashes = source.get(one.tile) else panic("there's no such tile")
+    expect hashes.size == one.width and not tiles.has(one.tile)
+    tiles[one.tile] = hashes
+  }
+}
+
+fn width_in(store: Map<Tile, List<Text>>, tile: Tile) -> Int { store.get(tile)?.size else 0 }
+
+test "every proof in a small tree verifies" {
+  height = each(1..=4)
+  size = each(1..=35)
+  log = publish(size, height)
+  for n in 0..size {
+    for request in [Request.inclusion(n, size), Request.consistency(n + 1, size)] {
+      found = plan(height, request)
+      var tiles = Map<Tile, List<Text>>()
+      load(edit tiles, found.fetch, log)
+      expect verify(request, build_proof(found, tiles))
+    }
+  }
+}
+
+type SmallHeight = Int where 1 <= it <= 5
+type SmallSize = Int where 0 <= it <= 100
+
+test "a client with tiles from other sizes builds a good proof, and fetches only what it lacks" (
+  height: SmallHeight,
+  a: SmallSize,
+  b: SmallSize,
+  verified_size: SmallSize,
+  cached_size: SmallSize,
+) {
+  trusts_cache = each(false, true)
+  size = max(a, b) + 1
+  request = each(Request.inclusion(min(a, b), size), Request.consistency(min(a, b), size))
+  verified = publish(verified_size, height)
+  cache = publish(cached_size, height)
+  found = if trusts_cache {
+    plan_trusting_cache(height, request, tile => held_in(verified, cache, tile))
+  } else {
+    plan(height, request, tile => held_in(verified, cache, tile))
+  }
+
+  var tiles = Map<Tile, List<Text>>()
+  load(edit tiles, found.fetch, publish(size, height))
+  load(edit tiles, found.verified, verified)
+  if trusts_cache { load(edit tiles, found.unverified, cache) }
+  expect verify(request, build_proof(found, tiles))
+
+  parts = found.proof.flat_map(hash => hash.parts)
+  for one in found.fetch {
+    width =
+      max(width_in(verified, one.tile), if trusts_cache { width_in(cache, one.tile) } else { 0 })
+    expect parts.any(part => part.tile == one.tile and part.position + part.count > width)
+  }
+}
+
+fn held_in(verified: Map<Tile, List<Text>>, cache: Map<Tile, List<Text>>, tile: Tile) -> Held {
+  Held { verified: width_in(verified, tile), unverified: width_in(cache, tile) }
+}
