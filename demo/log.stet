@@ -1,0 +1,36 @@
+// A log in memory, which stands in for a server, and the hashing of RFC 6962.
+
+import sha256 { sha256 }
+import tile_planner { Tile, TileCopy }
+
+pub const tile_height = 8
+pub const tile_width = 1 << tile_height
+
+pub type Hash = [u8; 32]
+
+pub fn leaf_hash(entry: Int) -> Hash { sha256(concat([[0], "entry {entry}"])) }
+
+pub fn node_hash(left: Hash, right: Hash) -> Hash { sha256(concat([[1], left, right])) }
+
+// Returns the root of the tree over these hashes.
+pub fn root_of(hashes: [Hash]) -> Hash {
+  if hashes.size == 1 { return hashes[0] }
+  half = 1 << ((hashes.size - 1).bit_width() - 1)
+  node_hash(root_of(hashes[..half]), root_of(hashes[half..]))
+}
+
+// A real client takes the size and the root from a tree head whose signature it has checked.
+pub type Server { pub readonly size: Int, pub readonly root: Hash, leaves: List<Hash> }
+
+pub fn Server.new(size: Int) -> Server {
+  leaves = List.filled_by(size, leaf_hash)
+  Server { size, root: root_of(leaves), leaves }
+}
+
+pub fn Server.fetch(self, wanted: TileCopy) -> List<Hash> {
+  entries_per_hash = tile_width.pow(wanted.tile.level)
+  List.filled_by(wanted.width, position => {
+    start = (wanted.tile.index * tile_width + position) * entries_per_hash
+    root_of(@leaves[start..start + entries_per_hash])
+  })
+}
