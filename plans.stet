@@ -49,7 +49,7 @@ pub fn make_plan<E>(height: Int, request: Request, held: readonly fn(Tile) -> He
 fn choose_copies<E>(
   take proof: List<ProofHash>,
   needs: Map<Tile, Int>,
-  size: Count,
+  size: Int,
   height: Height,
   held: readonly fn(Tile) -> Held fails E,
 ) -> Plan fails PlanError | E {

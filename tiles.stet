@@ -55,7 +55,7 @@ pub fn needed_widths(locations: [Location]) -> Map<Tile, Int> {
 
 // Returns how many hashes a tile has in a tree of this size. Only the last tile of a level can have
 // fewer than a full tile, and a log publishes it under that width.
-internal fn Tile.width_at(self, size: Count, height: Height) -> Count {
+internal fn Tile.width_at(self, size: Int, height: Height) -> Count {
   proved require @has_hashes(1, size, height)
   claim @has_width(result, size, height)
   claim every n: Int { @has_hashes(n, size, height) == (1 <= n <= result) }
@@ -98,7 +98,7 @@ pub spec fn Location.is_right(self, height: Height) -> Bool {
     and @tile.entry_at(@end(), height) == @node.end()
 }
 
-pub proof fn location_exists(location: Location, size: Count, height: Height) {
+pub proof fn location_exists(location: Location, size: Int, height: Height) {
   require location.is_right(height), location.node.end() <= size
   claim location.tile.has_hashes(1, size, height)
   claim location.tile.has_hashes(location.end(), size, height)
