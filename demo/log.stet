@@ -14,6 +14,10 @@ pub fn node_hash(left: Hash, right: Hash) -> Hash { sha256(concat([[1], left, ri
 
 // Returns the root of the tree over these hashes.
 pub fn root_of(hashes: [Hash]) -> Hash {
+  require not hashes.is_empty()
+  claim terminates
+  decreases hashes.size
+
   if hashes.size == 1 { return hashes[0] }
   half = 1 << ((hashes.size - 1).bit_width() - 1)
   node_hash(root_of(hashes[..half]), root_of(hashes[half..]))
