@@ -1,2 +1,65 @@
 # tile_planner
-Works out which tiles of an append-only log's hash tree a client has to fetch to build an inclusion or consistency proof.
+Works out which tiles of an append-only log's hash tree a client has to fetch to build an inclusion or consistency proof, and where in them each hash sits. It does no hashing and no I/O. The tree and its proofs are those of RFC 6962, and the tiles are those of Go's checksum database and C2SP's tlog-tiles.
+
+## Using it
+Add this folder to your project with `stet add FOLDER logs/tile_planner`. It needs no grants.
+
+    import logs/tile_planner { Held, Tile, plan }
+
+    fn main() {
+      // How many hashes the client has of each tile that it checked against a signed tree head.
+      verified = Map.of_pairs([(Tile { level: 1, index: 0 }, 256)])
+
+      found = plan(8, :inclusion(entry: 1000, size: 70_000), tile => {
+        Held { verified: verified.get(tile) else 0 }
+      })
+
+      for wanted in found.fetch {
+        Console.print("level {wanted.tile.level}, tile {wanted.tile.index}, width {wanted.width}")
+      }
+    }
+
+That prints:
+
+    level 0, tile 3, width 256
+    level 1, tile 1, width 17
+    level 0, tile 273, width 112
+
+demo/main.stet goes on to read the proof out of the tiles and check it against the log's root.
+
+| Call | What counts as held |
+|-|-|
+| `plan(height, request)` | Nothing |
+| `plan(height, request, held)` | Only verified tiles |
+| `plan_trusting_cache(height, request, held)` | Verified tiles, and then unverified ones. Whoever can write to the cache then chooses your proof's hashes, so the call is `restricted`, and is listed among your program's opt-outs |
+
+- `height` is from 1 to 62. A full tile is 2^height hashes wide.
+- `request` is `:inclusion(entry, size)` or `:consistency(old_size, new_size)`. Entries are numbered from 0.
+- `held` takes a `Tile` and returns `Held { verified, unverified }`, the widths in hashes of your copies of it, which are 0 by default. It may read files and may fail, but can't change anything. The planner takes its word for what's verified.
+
+A call fails with a `PlanError` if the height, the request or a held width is impossible. Otherwise it returns a `Plan`:
+
+| Field | What it has |
+|-|-|
+| `fetch` | The tiles to ask for, each with its width at the requested size. One that's narrower than 2^height is a partial tile |
+| `verified`, `unverified` | The held tiles to read, each with the width that your lookup gave |
+| `proof` | The proof's hashes in order, each with the `entries` below it and its `parts` |
+
+A tile stores only its lowest row of hashes, so a part is the root of the `count` hashes that begin at `position` in its `tile`. A hash at the tree's right edge may have several parts, which are combined from the right, as in `hash(a, hash(b, c))`.
+
+## What's proved
+These hold for every height and request, and for any lookup that only computes its answer from the tile and the data that it's given.
+- The plan has exactly the hashes that RFC 6962 defines for the proof, in its order.
+- Each part is in the tile that integer division gives, and the hashes at its position are over exactly its entries. A hash's parts make up exactly that hash's entries.
+- Every part lies in a tile that's fetched or held, within that copy's width.
+- Every listed tile has a needed hash, and none is listed twice. A tile is fetched only if no copy that counts as held has all that's needed from it.
+- Every tile to fetch exists at the requested size, with exactly the width given.
+- `plan` never counts an unverified tile. `plan_trusting_cache` uses one only if the verified copy isn't enough.
+- Consistency between equal sizes needs no tiles.
+- A bad height or request is refused. A good one always gets a plan, unless the lookup fails or reports an impossible width.
+- The planner's own code can't panic or loop forever.
+
+## What's only tested
+- Proofs that are built from a plan's tiles pass the verification algorithms of RFC 9162, in trees of up to about 100 entries.
+- The lookup is called once for each needed tile, and its failure reaches the caller.
+- An impossible held width is refused, and each refusal has the right case and message.
