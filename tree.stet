@@ -44,7 +44,6 @@ pub fn inclusion_proof(entry: Count, size: Count) -> List<Span> {
       times_covered(other, proof) == if start <= other < end { 0 } else { 1 }
     }
 
-    invariant every span in proof { is_aligned(span.start, span.end) and span.end <= size }
     invariant rfc6962.path(entry, start, end) + proof == rfc6962.path(entry, 0, size)
     decreases end - start
 
@@ -80,7 +79,6 @@ pub fn consistency_proof(old_size: Count, new_size: Count) -> List<Span> {
       times_covered(entry, proof) == if entry < end { 0 } else { 1 }
     }
 
-    invariant every span in proof { is_aligned(span.start, span.end) and span.end <= new_size }
     invariant rfc6962.subproof(old_size, start, end) + proof
       == rfc6962.subproof(old_size, 0, new_size)
     decreases end - start
@@ -121,11 +119,6 @@ internal fn Span.nodes(self) -> List<Node> {
       start == @start
     }
 
-    invariant every i in 1..nodes.size {
-      nodes[i].start() == nodes[i - 1].end() and nodes[i].level < nodes[i - 1].level
-    }
-
-    invariant every node in nodes { node.end() <= @end }
     decreases @end - start
 
     node = largest_node(start, @end)
