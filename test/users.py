@@ -29,6 +29,18 @@ def readme_block(after):
 EXAMPLE = readme_block(after="`stet add FOLDER logs/tile_planner`")
 
 
+def program(call):
+    """Returns a program that plans one proof, and prints how many tiles it has to fetch."""
+    return f"""
+        import logs/tile_planner {{ Held, {call} }}
+
+        fn main() {{
+          found = {call}(8, :inclusion(entry: 0, size: 7), _ => Held {{ unverified: 7 }})
+          Console.print("{{found.fetch.size}}")
+        }}
+    """
+
+
 class UserProject(unittest.TestCase):
     """Each test gets its own copy of an empty program that has added the package."""
 
@@ -47,10 +59,22 @@ class UserProject(unittest.TestCase):
         path.parent.mkdir(exist_ok=True)
         path.write_text(textwrap.dedent(source).lstrip())
 
+    def configure(self, lines):
+        """Replaces the limits in package.stet, and keeps the package's entry."""
+        original = (self.template / "package.stet").read_text()
+        self.write("package.stet", re.sub(r"(?m)^limits .*\n(  .*\n)*", lines + "\n", original))
+
     def passes(self, *args):
         done = stet(self.project, *args)
         self.assertEqual(done.returncode, 0, done.stdout + done.stderr)
         return done.stdout
+
+    def is_refused(self, code):
+        """Expects the program not to compile, for this reason and no other."""
+        done = stet(self.project, "check")
+        output = done.stdout + done.stderr
+        self.assertEqual(done.returncode, 1, output)
+        self.assertEqual(set(re.findall(r": error: ([\w-]+):", output)), {code}, output)
 
     # Adding checks the package's guards with fewer of its claims than `stet prove` does here.
     def test_the_package_adds_cleanly(self):
@@ -63,6 +87,54 @@ class UserProject(unittest.TestCase):
     def test_the_package_needs_no_grants(self):
         self.write("src/main.stet", EXAMPLE)
         self.assertIn("`logs/tile_planner` only computes.", self.passes("needs"))
+
+    def test_trusting_the_cache_is_an_opt_out_that_a_program_can_ban(self):
+        self.write("src/main.stet", program("plan_trusting_cache"))
+        self.assertEqual(self.passes("run"), "0\n")
+        self.assertRegex(self.passes("needs"), r"Uses these opt-outs.*\.plan_trusting_cache")
+
+        self.configure("limits\n  nobody may use other opt-outs")
+        self.is_refused("over-limits")
+
+        self.write("src/main.stet", program("plan"))
+        self.assertEqual(self.passes("run"), "1\n")
+
+    def test_a_restricted_folder_needs_a_grant_to_trust_the_cache(self):
+        self.write("src/main.stet", """
+            import audit
+
+            fn main() { Console.print("{audit.tiles_to_fetch()}") }
+        """)
+        audit = """
+            pub module
+
+            import logs/tile_planner { Held, CALL }
+
+            pub fn tiles_to_fetch() -> Int fails tile_planner.PlanError USES {
+              CALL(8, :inclusion(entry: 0, size: 7), _ => Held { unverified: 7 }).fetch.size
+            }
+        """
+        self.configure("folder audit restricted")
+        self.write("audit/audit.stet", audit.replace("CALL", "plan").replace("USES ", ""))
+        self.assertEqual(self.passes("run"), "1\n")
+
+        trusting = audit.replace("USES", "uses CALL").replace("CALL", "plan_trusting_cache")
+        self.write("audit/audit.stet", trusting)
+        self.is_refused("package-not-granted")
+
+        self.configure("folder audit restricted\n  may use tile_planner.plan_trusting_cache")
+        self.assertEqual(self.passes("run"), "0\n")
+
+    # This function counts unverified tiles too, and isn't restricted.
+    def test_make_plan_is_out_of_reach(self):
+        self.write("src/main.stet", """
+            import logs/tile_planner/plans
+
+            fn main() {
+              _ = plans.make_plan(8, :consistency(3, 7), _ => plans.Held { unverified: 7 })
+            }
+        """)
+        self.is_refused("not-listed")
 
 
 unittest.main()
