@@ -27,15 +27,18 @@ def readme_block(after):
 
 
 EXAMPLE = readme_block(after="`stet add FOLDER logs/tile_planner`")
+CALLS = ["plan", "plan_trusting_cache"]
 
 
-def program(call):
+def program(call, lookup="Held { unverified: 7 }", imports="", setup=""):
     """Returns a program that plans one proof, and prints how many tiles it has to fetch."""
     return f"""
+        {imports}
         import logs/tile_planner {{ Held, {call} }}
 
         fn main() {{
-          found = {call}(8, :inclusion(entry: 0, size: 7), _ => Held {{ unverified: 7 }})
+          {setup}
+          found = {call}(8, :inclusion(entry: 0, size: 7), _ => {{ {lookup} }})
           Console.print("{{found.fetch.size}}")
         }}
     """
@@ -135,6 +138,31 @@ class UserProject(unittest.TestCase):
             }
         """)
         self.is_refused("not-listed")
+
+    def test_a_lookup_may_read_a_file(self):
+        self.configure("limits\n  may read tile")
+        for call in CALLS:
+            lookup = 'Held { verified: io.read("tile").size / 32 }'
+            self.write("src/main.stet", program(call, lookup, imports="import io"))
+            for hashes, to_fetch in [(6, "1\n"), (7, "0\n")]:
+                with self.subTest(call=call, hashes=hashes):
+                    (self.project / "tile").write_bytes(bytes(32 * hashes))
+                    self.assertEqual(self.passes("run"), to_fetch)
+
+    def test_a_lookup_cannot_write_a_file(self):
+        self.configure("limits\n  may edit tile")
+        for call in CALLS:
+            with self.subTest(call=call):
+                lookup = 'io.save("tile", "x"); Held {}'
+                self.write("src/main.stet", program(call, lookup, imports="import io"))
+                self.is_refused("effect-not-allowed")
+
+    def test_a_lookup_cannot_change_a_variable(self):
+        for call in CALLS:
+            with self.subTest(call=call):
+                lookup = "width += 1; Held { verified: width }"
+                self.write("src/main.stet", program(call, lookup, setup="var width = 0"))
+                self.is_refused("capture-edited")
 
 
 unittest.main()
