@@ -26,6 +26,12 @@ pub fn make_plan<E>(height: Int, request: Request, held: readonly fn(Tile) -> He
     fails PlanError | E {
   claim if succeeds { result.answers(request, height) }
   claim if succeeds { result.uses_best_copies(held) }
+  claim if succeeds {
+    every one in result.copies() {
+      held(one.tile) returns answer and answer.widest() <= 1 << height
+    }
+  }
+
   claim if succeeds and request.has_equal_sizes() { result.copies().is_empty() }
   claim if can_plan(height, request)
       and every tile: Tile { held(tile) returns answer and answer.widest() <= 1 << height } {
@@ -80,6 +86,10 @@ fn choose_copies<E>(
         and needed > held(one.tile).widest()
         and one.tile.has_width(one.width, size, height)
     }
+  }
+
+  claim if succeeds {
+    every tile, _ in needs { held(tile) returns answer and answer.widest() <= 1 << height }
   }
 
   claim if every tile: Tile { held(tile) returns answer and answer.widest() <= 1 << height } {

@@ -45,6 +45,14 @@ pub fn plan<E>(
     every one in result.fetch { result.needs_more(one.tile, held(one.tile).verified) }
   }
 
+  // There's no plan if the lookup fails for a needed tile, or gives it an impossible verified
+  // width.
+  claim if succeeds {
+    every one in result.copies() {
+      held(one.tile) returns answer and answer.verified <= 1 << height
+    }
+  }
+
   claim if succeeds and request.has_equal_sizes() { result.copies().is_empty() }
   claim if can_plan(height, request)
       and every tile: Tile { held(tile) returns answer and answer.verified <= 1 << height } {
@@ -64,6 +72,15 @@ pub restricted fn plan_trusting_cache<E>(
 
   claim if succeeds { result.answers(request, height) }
   claim if succeeds { result.uses_best_copies(held) }
+
+  // There's no plan if the lookup fails for a needed tile, or gives it an impossible width, even
+  // that of a copy which wouldn't be used.
+  claim if succeeds {
+    every one in result.copies() {
+      held(one.tile) returns answer and answer.widest() <= 1 << height
+    }
+  }
+
   claim if succeeds and request.has_equal_sizes() { result.copies().is_empty() }
   claim if can_plan(height, request)
       and every tile: Tile { held(tile) returns answer and answer.widest() <= 1 << height } {

@@ -6,6 +6,20 @@ fn copy_of(level: Level, index: Count, width: Count) -> TileCopy {
 
 fn held_in(store: Map<Tile, Held>, wanted: Tile) -> Held { store.get(wanted) else Held {} }
 
+// Makes either of the two calls, so that a test which uses this runs once for each.
+fn either_plan<E>(height: Int, request: Request, held: readonly fn(Tile) -> Held fails E) -> Plan {
+  if each(false, true) {
+    plan_trusting_cache(height, request, held)
+  } else {
+    plan(height, request, held)
+  }
+}
+
+fn refusal(height: Int, request: Request, held: readonly fn(Tile) -> Held) -> PlanError? {
+  _ = either_plan(height, request, held) catch e { return e }
+  none
+}
+
 test "a client that holds nothing fetches each needed tile once, at its published width" {
   found = plan(8, :inclusion(entry: 1000, size: 70_000))
   expect found.fetch
@@ -39,14 +53,21 @@ test "a copy from another tree size counts exactly if it has the needed hashes" 
 
 test "a height that no tile can have is refused" {
   height = each(Int.min_value(), -1, 0, 63, Int.max_value())
-  expect plan(height, :consistency(5, 5)) fails :bad_height(_)
+  expect refusal(height, :consistency(5, 5), nothing_held) == :bad_height(height)
 }
 
-test "a lookup that claims more hashes than a tile has room for is refused" {
-  expect plan(8, :inclusion(entry: 0, size: 2), _ => Held { verified: 257 }) fails :bad_held_width(
-    _,
-    257,
-  )
+test "a bad request is refused, and the refusal has its numbers" {
+  expect refusal(8, :inclusion(entry: 9, size: 7), nothing_held)
+    == :no_such_entry(entry: 9, size: 7)
+  expect refusal(8, :consistency(9, 7), nothing_held) == :bad_sizes(old_size: 9, new_size: 7)
+}
+
+test "a lookup that claims more hashes than a tile has room for is refused, whichever tile it is" {
+  bad = each(tile(0, 3), tile(1, 0), tile(1, 1), tile(0, 273))
+  width = each(257, Int.max_value())
+  store = Map.of_pairs([(bad, Held { verified: width })])
+  expect refusal(8, :inclusion(entry: 1000, size: 70_000), wanted => held_in(store, wanted))
+    == :bad_held_width(bad, width)
 }
 
 data DiskError {}
@@ -54,7 +75,7 @@ data DiskError {}
 fn broken_lookup(_tile: Tile) -> Held { fail DiskError {} }
 
 test "a lookup's failure reaches the caller" {
-  expect plan(8, :inclusion(entry: 0, size: 2), broken_lookup) fails DiskError {}
+  expect either_plan(8, :inclusion(entry: 0, size: 2), broken_lookup) fails DiskError {}
 }
 
 test "an unverified tile is fetched again by default" {
@@ -92,6 +113,20 @@ test "a trusted cache's copy still has to be wide enough, and possible" {
     _,
     257,
   )
+}
+
+test "an impossible unverified width is refused even if the verified copy is enough" {
+  request = Request.inclusion(entry: 0, size: 7)
+  expect plan_trusting_cache(8, request, _ => Held {
+    verified: 7,
+    unverified: 257,
+  }) fails :bad_held_width(Tile { level: 0, index: 0 }, 257)
+}
+
+test "an impossible verified width is refused even if the unverified copy is enough" {
+  request = Request.inclusion(entry: 0, size: 7)
+  expect refusal(8, request, _ => Held { verified: 257, unverified: 7 })
+    == :bad_held_width(tile(0, 0), 257)
 }
 
 port Store {
