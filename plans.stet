@@ -63,7 +63,10 @@ fn choose_copies<E>(
     tile.has_hashes(1, size, height) and tile.has_hashes(needed, size, height)
   }
 
+  proved require tiles.is_in_order_of_need(needs.keys(), parts_of(proof))
+
   claim if succeeds { result.proof == old proof and result.lists_no_tile_twice() }
+  claim if succeeds { result.lists_tiles_in_order() }
   claim if succeeds {
     every tile, needed in needs { result.has_copy(tile, needed) }
   }
@@ -96,11 +99,24 @@ fn choose_copies<E>(
     succeeds
   }
 
+  spec parts = parts_of(proof)
   var plan = Plan { proof }
   for tile, needed in needs {
+    invariant every other, width in needs { _rest.has(other) or plan.has_copy(other, width) }
     invariant every other: Tile {
       plan.times_listed(other) <= if _rest.has(other) { 0 } else { 1 }
     }
+
+    invariant tiles.is_in_order_of_need(_rest.keys(), parts)
+    invariant every one in plan.copies() {
+      every other, _ in _rest {
+        tiles.first_need(one.tile, parts) < tiles.first_need(other, parts)
+      }
+    }
+
+    invariant tiles.is_in_order_of_need(tiles_of(plan.fetch), parts)
+    invariant tiles.is_in_order_of_need(tiles_of(plan.verified), parts)
+    invariant tiles.is_in_order_of_need(tiles_of(plan.unverified), parts)
 
     Held { verified, unverified } = held(tile)
     widest = max(verified, unverified)
@@ -135,6 +151,7 @@ pub spec fn Plan.answers(self, request: Request, height: Int) -> Bool {
     })
     and (every one in @fetch { one.tile.has_width(one.width, request.size(), height) })
     and @lists_no_tile_twice()
+    and @lists_tiles_in_order()
 }
 
 // A verified copy comes first, then an unverified one, and a tile is fetched if neither is enough.
@@ -165,6 +182,15 @@ pub spec fn Plan.needs_more(self, tile: Tile, width: Int) -> Bool {
 pub spec fn Plan.lists_no_tile_twice(self) -> Bool {
   every tile: Tile { @times_listed(tile) <= 1 }
 }
+
+// Each list has its tiles in the order in which the proof first needs them.
+pub spec fn Plan.lists_tiles_in_order(self) -> Bool {
+  tiles.is_in_order_of_need(tiles_of(@fetch), parts_of(@proof))
+    and tiles.is_in_order_of_need(tiles_of(@verified), parts_of(@proof))
+    and tiles.is_in_order_of_need(tiles_of(@unverified), parts_of(@proof))
+}
+
+pub spec fn tiles_of(copies: [TileCopy]) -> [Tile] { copies.map(one => one.tile) }
 
 pub spec fn Plan.times_listed(self, tile: Tile) -> Int {
   @fetch.count(one => one.tile == tile)

@@ -106,6 +106,20 @@ test "a verified copy is preferred to a wider unverified one" {
   expect found.fetch.is_empty() and found.unverified.is_empty()
 }
 
+test "held tiles are listed in the order in which the proof first needs them" {
+  request = Request.inclusion(entry: 1000, size: 70_000)
+  in_order = [copy_of(0, 3, 256), copy_of(1, 0, 256), copy_of(1, 1, 256), copy_of(0, 273, 256)]
+  expect either_plan(8, request, _ => Held { verified: 256 }).verified == in_order
+  expect plan_trusting_cache(8, request, _ => Held { unverified: 256 }).unverified == in_order
+}
+
+test "a tile that's needed again later keeps its first place" {
+  // The last three hashes are over entries 40..48, 48..49 and 0..32. Only the middle one isn't in
+  // the tile of level 1.
+  expect plan(3, :inclusion(entry: 32, size: 49)).fetch
+    == [copy_of(0, 4, 8), copy_of(1, 0, 6), copy_of(0, 6, 1)]
+}
+
 test "a trusted cache's copy still has to be wide enough, and possible" {
   request = Request.inclusion(entry: 0, size: 7)
   expect plan_trusting_cache(8, request, _ => Held { unverified: 6 }).fetch == [copy_of(0, 0, 7)]

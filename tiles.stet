@@ -44,8 +44,14 @@ pub fn needed_widths(locations: [Location]) -> Map<Tile, Int> {
     any location in locations { location.tile == tile and location.end() == width }
   }
 
+  claim is_in_order_of_need(result.keys(), locations)
+
   var widths = Map<Tile, Int>()
-  for location in locations {
+  for at, location in locations {
+    invariant every tile, _ in widths { first_need(tile, locations) < at }
+    invariant every i in 0..at { widths.has(locations[i].tile) }
+    invariant is_in_order_of_need(widths.keys(), locations)
+
     edit width = widths.get_or_insert(location.tile, 0)
     width = max(width, location.position + location.count)
   }
@@ -62,6 +68,23 @@ internal fn Tile.width_at(self, size: Int, height: Height) -> Count {
 
   hashes_in_level = size >> (@level * height)
   min(hashes_in_level - @index * full_width(height), full_width(height))
+}
+
+// The index of the first location that's in the tile, or their number if none is.
+pub spec fn first_need(tile: Tile, locations: [Location]) -> Int {
+  opaque
+
+  locations.find_where(location => location.tile == tile) else locations.size
+}
+
+pub spec fn is_in_order_of_need(tiles: [Tile], locations: [Location]) -> Bool {
+  opaque
+
+  every j in 0..tiles.size {
+    every i in 0..j {
+      first_need(tiles[i], locations) < first_need(tiles[j], locations)
+    }
+  }
 }
 
 // In a tree of this size the tile has at least n hashes: it has room for them, and the entries
