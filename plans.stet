@@ -63,10 +63,7 @@ fn choose_copies<E>(
     tile.has_hashes(1, size, height) and tile.has_hashes(needed, size, height)
   }
 
-  proved require tiles.is_in_order_of_need(needs.keys(), parts_of(proof))
-
   claim if succeeds { result.proof == old proof and result.lists_no_tile_twice() }
-  claim if succeeds { result.lists_tiles_in_order() }
   claim if succeeds {
     every tile, needed in needs { result.has_copy(tile, needed) }
   }
@@ -95,11 +92,15 @@ fn choose_copies<E>(
     every tile, _ in needs { held(tile) returns answer and answer.widest() <= 1 << height }
   }
 
+  // As a `proved require`, this condition would limit the proofs to this project's own code.
+  claim if succeeds and tiles.is_in_order_of_need(needs.keys(), parts_of(old proof)) {
+    result.lists_tiles_in_order()
+  }
+
   claim if every tile: Tile { held(tile) returns answer and answer.widest() <= 1 << height } {
     succeeds
   }
 
-  spec parts = parts_of(proof)
   var plan = Plan { proof }
   for tile, needed in needs {
     invariant every other, width in needs { _rest.has(other) or plan.has_copy(other, width) }
@@ -107,16 +108,21 @@ fn choose_copies<E>(
       plan.times_listed(other) <= if _rest.has(other) { 0 } else { 1 }
     }
 
-    invariant tiles.is_in_order_of_need(_rest.keys(), parts)
-    invariant every one in plan.copies() {
-      every other, _ in _rest {
-        tiles.first_need(one.tile, parts) < tiles.first_need(other, parts)
+    spec parts = parts_of(old proof)
+    spec is_ordered = tiles.is_in_order_of_need(needs.keys(), parts)
+
+    invariant if is_ordered { tiles.is_in_order_of_need(_rest.keys(), parts) }
+    invariant if is_ordered {
+      every one in plan.copies() {
+        every other, _ in _rest {
+          tiles.first_need(one.tile, parts) < tiles.first_need(other, parts)
+        }
       }
     }
 
-    invariant tiles.is_in_order_of_need(tiles_of(plan.fetch), parts)
-    invariant tiles.is_in_order_of_need(tiles_of(plan.verified), parts)
-    invariant tiles.is_in_order_of_need(tiles_of(plan.unverified), parts)
+    invariant if is_ordered { tiles.is_in_order_of_need(tiles_of(plan.fetch), parts) }
+    invariant if is_ordered { tiles.is_in_order_of_need(tiles_of(plan.verified), parts) }
+    invariant if is_ordered { tiles.is_in_order_of_need(tiles_of(plan.unverified), parts) }
 
     Held { verified, unverified } = held(tile)
     widest = max(verified, unverified)
