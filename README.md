@@ -25,7 +25,7 @@ That prints:
     level 1, tile 1, width 17
     level 0, tile 273, width 112
 
-demo/main.stet goes on to read the proof out of the tiles and check it against the log's root.
+The program in demo/ goes on to read the proof out of the tiles and check it against the log's root. It's a project of its own, so run `stet add .. logs/tile_planner` there, and then `stet run`.
 
 | Call | What counts as held |
 |-|-|

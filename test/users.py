@@ -91,6 +91,13 @@ class UserProject(unittest.TestCase):
         self.write("src/main.stet", EXAMPLE)
         self.assertIn("`logs/tile_planner` only computes.", self.passes("needs"))
 
+    def test_the_demo_passes_its_proofs_and_tests(self):
+        shutil.copytree(PACKAGE / "demo/src", self.project / "src", dirs_exist_ok=True)
+        self.passes("prove", "--thorough")
+        tested = stet(self.project, "test", "--thorough")
+        self.assertEqual(tested.returncode, 0, tested.stderr)
+        self.assertRegex(tested.stderr, r"Tested +[1-9]\d* tests? passed")
+
     def test_trusting_the_cache_is_an_opt_out_that_a_program_can_ban(self):
         self.write("src/main.stet", program("plan_trusting_cache"))
         self.assertEqual(self.passes("run"), "0\n")

@@ -1,7 +1,7 @@
 // A log in memory, which stands in for a server, and the hashing of RFC 6962.
 
 import sha256 { sha256 }
-import tile_planner { Tile, TileCopy }
+import logs/tile_planner { Tile, TileCopy }
 
 pub const tile_height = 8
 pub const tile_width = 1 << tile_height

@@ -1,7 +1,7 @@
 // A client that checks an entry of a log. It plans the proof, fetches the tiles that it lacks,
 // reads the proof's hashes from them, and compares the result with the log's root.
 
-import tile_planner { Held, ProofHash, Tile, TileCopy }
+import logs/tile_planner { Held, ProofHash, Tile, TileCopy }
 import ./log { Hash, Server, leaf_hash, node_hash, root_of, tile_height }
 
 type Tiles = Map<Tile, List<Hash>>
