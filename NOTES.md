@@ -12,10 +12,12 @@
 4. I'm never told to fetch a tile that the log can't have published at that size.
 5. An unverified tile never counts as held, unless I make the call that says so.
 6. Consistency between two equal sizes needs no tiles.
+7. Tiles are listed in the order in which the proof first needs them.
+8. I get no plan if my lookup fails for a needed tile, or gives an impossible width for a copy that my call counts.
+9. My lookup can't change anything.
 
 ## Other rules
 - Consistency from size 0 needs no hashes and no tiles, since the empty tree is a prefix of every tree.
 - A plan leaves out the hashes that the client already has: the entry's own in an inclusion proof, and the old root in a consistency proof.
 - A held copy from a smaller or a larger tree counts if it has all the hashes that are needed from that tile. Otherwise the tile is fetched, and all of them are read from the new copy.
 - `plan` ignores the unverified width altogether, even an impossible one, so a damaged cache can't stop it.
-- Tiles are listed in the order in which the proof first needs them.

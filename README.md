@@ -35,9 +35,9 @@ The program in demo/ goes on to read the proof out of the tiles and check it aga
 
 - `height` is from 1 to 62. A full tile is 2^height hashes wide.
 - `request` is `:inclusion(entry, size)` or `:consistency(old_size, new_size)`. Entries are numbered from 0.
-- `held` takes a `Tile` and returns `Held { verified, unverified }`, the widths in hashes of your copies of it, which are 0 by default. It may read files and may fail, but can't change anything. The planner takes its word for what's verified.
+- `held` takes a `Tile` and returns `Held { verified, unverified }`, the widths in hashes of your copies of it, which are 0 by default. It may read files, log and fail, but can't change anything. The planner takes its word for what's verified.
 
-A call fails with a `PlanError` if the height, the request or a held width is impossible. Otherwise it returns a `Plan`:
+A call fails with a `PlanError` if the height or the request is impossible, or if a needed tile's held width is more than 2^height. `plan` only looks at the verified width, and `plan_trusting_cache` at both. Otherwise it returns a `Plan`:
 
 | Field | What it has |
 |-|-|
@@ -48,18 +48,33 @@ A call fails with a `PlanError` if the height, the request or a held width is im
 A tile stores only its lowest row of hashes, so a part is the root of the `count` hashes that begin at `position` in its `tile`. A hash at the tree's right edge may have several parts, which are combined from the right, as in `hash(a, hash(b, c))`.
 
 ## What's proved
-These hold for every height and request, and for any lookup that only computes its answer from the tile and the data that it's given.
+These hold for every height and request, and for any lookup that only computes its answer, or fails, from the tile and the data that it's given.
 - The plan has exactly the hashes that RFC 6962 defines for the proof, in its order.
 - Each part is in the tile that integer division gives, and the hashes at its position are over exactly its entries. A hash's parts make up exactly that hash's entries.
 - Every part lies in a tile that's fetched or held, within that copy's width.
 - Every listed tile has a needed hash, and none is listed twice. A tile is fetched only if no copy that counts as held has all that's needed from it.
+- `fetch`, `verified` and `unverified` each list their tiles in the order in which the proof first needs them.
 - Every tile to fetch exists at the requested size, with exactly the width given.
 - `plan` never counts an unverified tile. `plan_trusting_cache` uses one only if the verified copy isn't enough.
 - Consistency between equal sizes needs no tiles.
-- A bad height or request is refused. A good one always gets a plan, unless the lookup fails or reports an impossible width.
+- There's no plan for a bad height or request, or if the lookup fails for a needed tile or gives it an impossible width. For `plan_trusting_cache`, that includes the width of a copy that it wouldn't use.
+- A good height and request always get a plan, if the lookup gives a possible answer for every tile.
 - The planner's own code can't panic or loop forever.
 
+## Where the proofs stop
+- They don't cover a lookup that reads files or logs, nor a panic or an endless loop in your lookup.
+- The prover lets one sample type stand for whatever your lookup fails with. The planner only passes that failure on.
+- RFC 6962 here means rfc6962.stet, which is a transcription of its definitions. The proofs say nothing of hashing, or of whether what you call verified really is.
+- Adding the package doesn't prove its claims again for your program. To have that done, put a claim on your own function that calls it.
+
 ## What's only tested
-- Proofs that are built from a plan's tiles pass the verification algorithms of RFC 9162, in trees of up to about 100 entries.
-- The lookup is called once for each needed tile, and its failure reaches the caller.
-- An impossible held width is refused, and each refusal has the right case and message.
+- The RFC's own examples come out right, and proofs that are built from a plan's tiles pass the verification algorithms of RFC 9162, in trees of up to about 100 entries.
+- The lookup is called once for each needed tile, and for no other. A plan follows the answers of a lookup that uses a port, even if those change from call to call.
+- Each refusal has the right case, numbers and message, and a lookup's own failure is the one that reaches the caller.
+
+test/users.py adds the package to a new project, and tests these there:
+- It adds cleanly and needs no grants, the example above prints what's shown, and the demo passes its test.
+- `plan_trusting_cache` is listed as an opt-out, a program can ban it, and a restricted folder needs a grant to call it. The function behind it can't be called directly.
+- A lookup that reads a file works, and one that writes a file or changes a variable doesn't compile.
+
+`stet prove --thorough` and `stet test --thorough --scripts` check all of this. The scripts need Python 3.11 or later.
