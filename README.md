@@ -76,5 +76,6 @@ test/users.py adds the package to a new project, and tests these there:
 - It adds cleanly and needs no grants, the example above prints what's shown, and the demo passes its test.
 - `plan_trusting_cache` is listed as an opt-out, a program can ban it, and a restricted folder needs a grant to call it. The function behind it can't be called directly.
 - A lookup that reads a file works, and one that writes a file or changes a variable doesn't compile.
+- A program that says `must not panic` and `must terminate` can make both calls.
 
 `stet prove --thorough` and `stet test --thorough --scripts` check all of this. The scripts need Python 3.11 or later.

@@ -20,16 +20,14 @@ pub data Location { node: Node, tile: Tile, position: Count, count: Count }
 pub fn full_width(height: Height) -> Count { 1 << height }
 
 pub fn locate(node: Node, height: Height) -> Location {
-  proved require node.end() <= Int.max_value()
   claim result.node == node and result.is_right(height)
 
   levels_above_row = node.level % height
-  first = node.index << levels_above_row
-  width = full_width(height)
+  nodes_per_tile = 1 << (height - levels_above_row)
   Location {
     node,
-    tile: Tile { level: node.level / height, index: first / width },
-    position: first % width,
+    tile: Tile { level: node.level / height, index: node.index / nodes_per_tile },
+    position: (node.index % nodes_per_tile) << levels_above_row,
     count: 1 << levels_above_row,
   }
 }
@@ -59,15 +57,17 @@ pub fn needed_widths(locations: [Location]) -> Map<Tile, Int> {
   widths
 }
 
-// Returns how many hashes a tile has in a tree of this size. Only the last tile of a level can have
-// fewer than a full tile, and a log publishes it under that width.
+// Returns how many hashes a tile has in a tree of this size, or 0 if there's no such tile yet. Only
+// the last tile of a level can be partly full, and a log publishes it under that width.
 internal fn Tile.width_at(self, size: Int, height: Height) -> Count {
-  proved require @has_hashes(1, size, height)
-  claim @has_width(result, size, height)
+  claim if @has_hashes(1, size, height) { @has_width(result, size, height) }
   claim every n: Int { @has_hashes(n, size, height) == (1 <= n <= result) }
 
+  if @level * height > 62 { return 0 }  // No tree is that tall.
   hashes_in_level = size >> (@level * height)
-  min(hashes_in_level - @index * full_width(height), full_width(height))
+  full_tiles = hashes_in_level >> height
+  if @index < full_tiles { return full_width(height) }
+  if @index == full_tiles { hashes_in_level.floor_mod(full_width(height)) } else { 0 }
 }
 
 // The index of the first location that's in the tile, or their number if none is.

@@ -33,3 +33,10 @@ test "the tiles of a tree of 70,000 entries" {
   expect Tile { level: 1, index: 1 }.width_at(70_000, 8) == 17
   expect Tile { level: 2, index: 0 }.width_at(70_000, 8) == 1
 }
+
+test "a tile that the tree doesn't have yet has no hashes" {
+  expect Tile { level: 0, index: 274 }.width_at(70_000, 8) == 0
+  expect Tile { level: 0, index: 1 }.width_at(256, 8) == 0
+  expect Tile { level: 3, index: 0 }.width_at(70_000, 8) == 0
+  expect Tile { level: 62, index: Int.max_value() }.width_at(Int.max_value(), 62) == 0
+}

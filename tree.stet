@@ -131,6 +131,7 @@ internal fn Span.nodes(self) -> List<Node> {
 
 // Returns the largest complete subtree that begins at start and doesn't pass end.
 fn largest_node(start: Count, end: Count) -> Node {
+  require start < end  // A user's `must not panic` can use this, but not the next line.
   proved require is_aligned(start, end)
   claim result.start() == start and result.end() == start + (1 << result.level)
   claim (1 << result.level) <= end - start < 2 * (1 << result.level)
