@@ -112,6 +112,7 @@ internal fn Span.nodes(self) -> List<Node> {
 
   var nodes = List<Node>(), start = @start
   while start < @end {
+    // What's left is aligned too, so it also begins with a complete subtree.
     invariant start == @end or is_aligned(start, @end)
     invariant if nodes.last() is some(last) {
       nodes[0].start() == @start and last.end() == start and @end - start < (1 << last.level)
