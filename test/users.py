@@ -81,7 +81,9 @@ class UserProject(unittest.TestCase):
 
     # Adding checks the package's guards with fewer of its claims than `stet prove` does here.
     def test_the_package_adds_cleanly(self):
-        self.assertEqual(self.added.returncode, 0, self.added.stdout + self.added.stderr)
+        output = self.added.stdout + self.added.stderr
+        self.assertEqual(self.added.returncode, 0, output)
+        self.assertNotIn("unproved guard", output)
 
     def test_the_readme_example_prints_what_the_readme_says(self):
         self.write("src/main.stet", EXAMPLE)
