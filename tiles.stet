@@ -14,7 +14,7 @@ pub data Tile { level: Level, index: Count }
 // A node's hash is the root of the count hashes that begin at position in the tile. The count is a
 // power of two, and if it's 1 then the tile stores the node's hash itself.
 pub data Location { node: Node, tile: Tile, position: Count, count: Count }
-  where position + count <= 1 << 62
+  where position < 1 << 62 and count <= 1 << 62  // So their sum fits in an Int.
 
 // Returns how many hashes a full tile stores.
 pub fn full_width(height: Height) -> Count { 1 << height }
@@ -24,10 +24,11 @@ pub fn locate(node: Node, height: Height) -> Location {
 
   levels_above_row = node.level % height
   nodes_per_tile = 1 << (height - levels_above_row)
+  first_in_row = i128(node.index) << levels_above_row
   Location {
     node,
     tile: Tile { level: node.level / height, index: node.index / nodes_per_tile },
-    position: (node.index % nodes_per_tile) << levels_above_row,
+    position: Int(first_in_row % full_width(height)),
     count: 1 << levels_above_row,
   }
 }

@@ -148,5 +148,13 @@ fn split_point(start: Count, end: Count) -> Count {
   claim result == start + rfc6962.largest_power_of_two_below(end - start)
   claim if is_aligned(start, end) { is_aligned(start, result) and is_aligned(result, end) }
 
-  start + (1 << ((end - start - 1).bit_width() - 1))
+  start + highest_bit(end - start - 1)
+}
+
+// Returns the largest power of two that's no more than n.
+fn highest_bit(n: Int) -> Int {
+  require n > 0
+  claim 1 <= result <= n  // This keeps a guard out of split_point, even in a brief search.
+
+  1 << (n.bit_width() - 1)
 }
