@@ -65,7 +65,7 @@ These hold for every height and request, and for any lookup that only computes i
 - They don't cover a lookup that reads files or logs, nor a panic or an endless loop in your lookup.
 - The prover lets one sample type stand for whatever your lookup fails with. The planner only passes that failure on.
 - RFC 6962 here means rfc6962.stet, which is a transcription of its definitions. The proofs say nothing of hashing, or of whether what you call verified really is.
-- Adding the package doesn't prove its claims again for your program. To have that done, put a claim on your own function that calls it.
+- Adding the package doesn't prove its claims again for your program. To have that done, put a claim on your own function that calls it. `claim if succeeds { result.answers(request, height) }` can be proved even if your lookup reads files. It covers the hashes, their places and the lists of tiles, but not which list a tile is in, or a held copy's real width.
 
 ## What's only tested
 - The RFC's own examples come out right, and proofs that are built from a plan's tiles pass the verification algorithms of RFC 9162, in trees of up to about 100 entries.
@@ -78,4 +78,4 @@ test/users.py adds the package to a new project, and tests these there:
 - A lookup that reads a file works, and one that writes a file or changes a variable doesn't compile.
 - A program that says `must not panic` and `must terminate` can make both calls.
 
-`stet prove --thorough` and `stet test --thorough --scripts` check all of this. The scripts need Python 3.11 or later.
+`stet prove --thorough` and `stet test --thorough --scripts` check all of this. The scripts need Python 3.11 or later. slow/file_lookup.sh, which those don't run, proves the claim above in a program whose lookup reads files.

@@ -63,13 +63,28 @@ fn choose_copies<E>(
     tile.has_hashes(1, size, height) and tile.has_hashes(needed, size, height)
   }
 
+  // These don't call the lookup, so they also hold of one that reads files.
   claim if succeeds { result.proof == old proof and result.lists_no_tile_twice() }
   claim if succeeds {
     every tile, needed in needs { result.has_copy(tile, needed) }
   }
 
   claim if succeeds {
-    every one in result.verified { needs.has(one.tile) and one.width == held(one.tile).verified }
+    every one in result.copies() { needs.has(one.tile) }
+  }
+
+  claim if succeeds {
+    every one in result.fetch { one.tile.has_width(one.width, size, height) }
+  }
+
+  // As a `proved require`, this condition would limit the proofs to this project's own code.
+  claim if succeeds and tiles.is_in_order_of_need(needs.keys(), parts_of(old proof)) {
+    result.lists_tiles_in_order()
+  }
+
+  // The rest only cover a lookup that computes its answer.
+  claim if succeeds {
+    every one in result.verified { one.width == held(one.tile).verified }
   }
 
   claim if succeeds {
@@ -82,19 +97,12 @@ fn choose_copies<E>(
 
   claim if succeeds {
     every one in result.fetch {
-      needs.get(one.tile) is some(needed)
-        and needed > held(one.tile).widest()
-        and one.tile.has_width(one.width, size, height)
+      needs.get(one.tile) is some(needed) and needed > held(one.tile).widest()
     }
   }
 
   claim if succeeds {
     every tile, _ in needs { held(tile) returns answer and answer.widest() <= 1 << height }
-  }
-
-  // As a `proved require`, this condition would limit the proofs to this project's own code.
-  claim if succeeds and tiles.is_in_order_of_need(needs.keys(), parts_of(old proof)) {
-    result.lists_tiles_in_order()
   }
 
   claim if every tile: Tile { held(tile) returns answer and answer.widest() <= 1 << height } {
