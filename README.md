@@ -58,7 +58,7 @@ These hold for every height and request, and for any lookup that only computes i
 - `plan` never counts an unverified tile. `plan_trusting_cache` uses one only if the verified copy isn't enough.
 - Consistency between equal sizes needs no tiles.
 - There's no plan for a bad height or request, or if the lookup fails for a needed tile or gives it an impossible width. For `plan_trusting_cache`, that includes the width of a copy that it wouldn't use.
-- A good height and request always get a plan, if the lookup gives a possible answer for every tile.
+- A good height and request always get a plan, if the lookup gives a possible answer for every needed tile.
 - The planner's own code can't panic or loop forever.
 
 ## Where the proofs stop

@@ -33,8 +33,9 @@ pub fn make_plan<E>(height: Int, request: Request, held: readonly fn(Tile) -> He
   }
 
   claim if succeeds and request.has_equal_sizes() { result.copies().is_empty() }
-  claim if can_plan(height, request)
-      and every tile: Tile { held(tile) returns answer and answer.widest() <= 1 << height } {
+  claim if can_plan(height, request) and every tile: Tile {
+    if request.needs(tile, height) { held(tile) returns answer and answer.widest() <= 1 << height }
+  } {
     succeeds
   }
 
@@ -105,7 +106,7 @@ fn choose_copies<E>(
     every tile, _ in needs { held(tile) returns answer and answer.widest() <= 1 << height }
   }
 
-  claim if every tile: Tile { held(tile) returns answer and answer.widest() <= 1 << height } {
+  claim if every tile, _ in needs { held(tile) returns answer and answer.widest() <= 1 << height } {
     succeeds
   }
 

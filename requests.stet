@@ -2,7 +2,7 @@
 
 import ./errors { PlanError }
 import ./rfc6962
-import ./tiles { Height, Location }
+import ./tiles { Height, Location, Tile }
 import ./tree { Span }
 
 // Entries are numbered from 0, and a size is a number of entries.
@@ -80,6 +80,13 @@ pub spec fn Request.rfc_proof(self) -> [Span] {
   match self {
     :inclusion(entry, size) => rfc6962.path(entry, 0, size)
     :consistency(old_size, new_size) => rfc6962.consistency(old_size, new_size)
+  }
+}
+
+// Whether the tile has a part of one of the proof's hashes.
+pub spec fn Request.needs(self, tile: Tile, height: Height) -> Bool {
+  any proof: List<ProofHash> {
+    is_proof_for(proof, self, height) and any part in parts_of(proof) { part.tile == tile }
   }
 }
 

@@ -54,8 +54,9 @@ pub fn plan<E>(
   }
 
   claim if succeeds and request.has_equal_sizes() { result.copies().is_empty() }
-  claim if can_plan(height, request)
-      and every tile: Tile { held(tile) returns answer and answer.verified <= 1 << height } {
+  claim if can_plan(height, request) and every tile: Tile {
+    if request.needs(tile, height) { held(tile) returns answer and answer.verified <= 1 << height }
+  } {
     succeeds
   }
 
@@ -82,8 +83,9 @@ pub restricted fn plan_trusting_cache<E>(
   }
 
   claim if succeeds and request.has_equal_sizes() { result.copies().is_empty() }
-  claim if can_plan(height, request)
-      and every tile: Tile { held(tile) returns answer and answer.widest() <= 1 << height } {
+  claim if can_plan(height, request) and every tile: Tile {
+    if request.needs(tile, height) { held(tile) returns answer and answer.widest() <= 1 << height }
+  } {
     succeeds
   }
 
