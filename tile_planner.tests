@@ -78,6 +78,34 @@ test "a lookup's failure reaches the caller" {
   expect either_plan(8, :inclusion(entry: 0, size: 2), broken_lookup) fails DiskError {}
 }
 
+data Unreadable { tile: Tile }
+
+test "whichever needed tile goes wrong, the caller is told which and why" (
+  height: Height,
+  a: Count,
+  b: Count,
+  which: Count,
+  too_wide: Count,
+) {
+  size = max(max(a, b), 1)
+  request = each(Request.inclusion(min(a, b) % size, size), Request.consistency(min(a, b), size))
+  needed = plan(height, request).fetch
+  if needed.is_empty() { return }
+  bad = needed[which % needed.size].tile
+
+  if each(false, true) {
+    expect either_plan(height, request, wanted => {
+      if wanted == bad { fail Unreadable { tile: wanted } }
+      Held {}
+    }) fails Unreadable(failure) and failure.tile == bad
+  } else {
+    width = max(too_wide, (1 << height) + 1)
+    expect refusal(height, request, wanted => Held {
+      verified: if wanted == bad { width } else { 0 },
+    }) == :bad_held_width(bad, width)
+  }
+}
+
 test "an unverified tile is fetched again by default" {
   found = plan(8, :inclusion(entry: 0, size: 7), _ => Held { unverified: 7 })
   expect found.fetch == [copy_of(0, 0, 7)]
