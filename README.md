@@ -47,6 +47,8 @@ A call fails with a `PlanError` if the height or the request is impossible, or i
 
 A tile stores only its lowest row of hashes, so a part is the root of the `count` hashes that begin at `position` in its `tile`. A hash at the tree's right edge may have several parts, which are combined from the right, as in `hash(a, hash(b, c))`.
 
+Checking the proof is up to you. One that checks out doesn't make its tiles verified, since it may not use all their hashes. And an empty proof doesn't mean that there's nothing to check: two trees of equal size are only consistent if their roots are equal.
+
 ## What's proved
 These hold for every height and request, and for any lookup that only computes its answer, or fails, from the tile and the data that it's given.
 - The plan has exactly the hashes that RFC 6962 defines for the proof, in its order.
@@ -62,7 +64,7 @@ These hold for every height and request, and for any lookup that only computes i
 - The planner's own code can't panic or loop forever.
 
 ## Where the proofs stop
-- They don't cover a lookup that reads files or logs, nor a panic or an endless loop in your lookup.
+- They don't cover a lookup that reads files or logs (but see the last point), nor a panic or an endless loop in your lookup.
 - The prover lets one sample type stand for whatever your lookup fails with. The planner only passes that failure on.
 - RFC 6962 here means rfc6962.stet, which is a transcription of its definitions. The proofs say nothing of hashing, or of whether what you call verified really is.
 - Adding the package doesn't prove its claims again for your program. To have that done, put a claim on your own function that calls it. `claim if succeeds { result.answers(request, height) }` can be proved even if your lookup reads files. It covers the hashes, their places and the lists of tiles, but not which list a tile is in, or a held copy's real width.
@@ -73,7 +75,7 @@ These hold for every height and request, and for any lookup that only computes i
 - Each refusal has the right case, numbers and message, and a lookup's own failure is the one that reaches the caller.
 
 test/users.py adds the package to a new project, and tests these there:
-- It adds cleanly and needs no grants, the example above prints what's shown, and the demo passes its test.
+- It adds with no warning of an unproved guard and needs no grants, the example above prints what's shown, and the demo passes its test.
 - `plan_trusting_cache` is listed as an opt-out, a program can ban it, and a restricted folder needs a grant to call it. The function behind it can't be called directly.
 - A lookup that reads a file works, and one that writes a file or changes a variable doesn't compile.
 - A program that says `must not panic` and `must terminate` can make both calls.

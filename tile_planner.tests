@@ -112,7 +112,7 @@ test "an unverified tile is fetched again by default" {
   expect found.verified.is_empty() and found.unverified.is_empty()
 }
 
-test "a damaged cache can't stop a default plan" {
+test "an impossible unverified width can't stop a default plan" {
   found = plan(8, :inclusion(entry: 0, size: 7), _ => Held { unverified: 9999 })
   expect found.fetch == [copy_of(0, 0, 7)]
 }
