@@ -1,23 +1,36 @@
 # Notes
 
 ## Open questions about the spec
-- **Which tree and which tiles?** The spec names neither. The planner uses the tree and proofs of RFC 6962, and the tiles of Go's checksum database and of C2SP's tlog-tiles.
-- **Does a held tile stand in for the one above it?** A full tile's root is also a hash in the tile above. The spec gives each node one tile, by division, so the planner asks for that tile even if the client could work the hash out from one that it holds. At height 8, a client that holds both leaf tiles of a tree of 512 entries is still told to fetch the tile above them. "Minimal" means minimal under that rule.
-- **Does a plan include the tiles that authenticate other tiles?** No, since the spec says that no returned tile lacks a needed hash. A client that wants to mark a whole tile as verified may have to fetch more. For entry 1000 of 70,000 at height 8, Go's client reads five tiles to authenticate them all, and the plan has four of those.
+None.
 
 ## Rules that must always hold
+Of a proof's plan:
 1. A plan is for the proof that I asked for: the right hashes, in the right order.
 2. Every hash that my proof needs lies in a tile that I'm told to fetch or already hold, at the position that I'm given.
 3. I'm never told to fetch a tile that has no needed hash, a tile that I already hold, or the same tile twice.
-4. I'm never told to fetch a tile that the log can't have published at that size.
-5. An unverified tile never counts as held, unless I make the call that says so.
-6. Consistency between two equal sizes needs no tiles.
-7. Tiles are listed in the order in which the proof first needs them.
-8. I get no plan if my lookup fails for a needed tile, or gives an impossible width for a copy that my call counts.
-9. My lookup can't change anything.
+4. Consistency between two equal sizes needs no tiles.
+5. Tiles are listed in the order in which the proof first needs them.
+
+Of a plan to verify tiles:
+
+6. No hash becomes verified unchecked. If my verified tiles belong to the head's tree, true tiles pass every check, and changing any listed hash of a fetched or unverified tile fails one.
+7. Each check compares with the head, a verified copy, or a tile that an earlier check covered, and reads only listed tiles, within their widths.
+8. Every tile that I want is listed whole. Every listed tile is wanted or read by a check, and is listed once.
+9. The root check comes first. The parent checks, and each list, go from the highest level down, and by rising index within a level. The order and repeats of the wanted tiles don't change the plan.
+
+Of both:
+
+10. I'm never told to fetch a tile that the log can't have published at that size.
+11. An unverified tile is never listed, unless I make a call that says so. Only `plan_trusting_cache` has me use one unchecked.
+12. I get no plan if my lookup fails for a needed tile, or gives an impossible width for a copy that my call counts.
+13. My lookup can't change anything. It's called once for each needed tile, and for no other.
 
 ## Other rules
 - Consistency from size 0 needs no hashes and no tiles, since the empty tree is a prefix of every tree.
-- A plan leaves out the hashes that the client already has: the entry's own in an inclusion proof, and the old root in a consistency proof.
+- A proof's plan leaves out the hashes that the client already has: the entry's own in an inclusion proof, and the old root in a consistency proof.
+- A held tile doesn't stand in for its hash in the tile above. At height 8, a client that holds both leaf tiles of a tree of 512 entries is still told to fetch the tile above them.
+- A proof's plan has no tiles that only verify others.
 - A held copy from a smaller or a larger tree counts if it has all the hashes that are needed from that tile. Otherwise the tile is fetched, and all of them are read from the new copy.
-- `plan` ignores the unverified width altogether, even an impossible one. It still fails if the lookup does, so a lookup for `plan` shouldn't read the cache.
+- To verify tiles, a wanted tile is needed whole, and the tile above a checked one is needed up to that one's hash. The root check needs every partial tile whole, and is only made if one of them has to be checked.
+- An unverified copy can only be checked in place of a fetched one if it has the tile's whole width at that size, even if less of it is needed.
+- `plan` and `plan_verification` ignore the unverified width altogether, even an impossible one. They still fail if the lookup does, so a lookup for them shouldn't read the cache.
