@@ -7,6 +7,8 @@ pub type PlanError =
   | no_such_entry(entry: Int, size: Int)
   | bad_sizes(old_size: Int, new_size: Int)
   | bad_held_width(tile: Tile, width: Int)
+  | negative_size(size: Int)
+  | no_such_tile(tile: Tile, size: Int)
 
 PlanError is Shown {
   fn text(self) -> Text {
@@ -16,6 +18,9 @@ PlanError is Shown {
       :bad_sizes(old_size, new_size) => "a tree can't grow from size {old_size} to {new_size}"
       :bad_held_width(tile, width) =>
         "tile {tile.index} of level {tile.level} can't hold {width} hashes"
+      :negative_size(size) => "a tree can't have size {size}"
+      :no_such_tile(tile, size) =>
+        "a tree of size {size} has no tile {tile.index} of level {tile.level}"
     }
   }
 }

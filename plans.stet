@@ -133,9 +133,7 @@ fn choose_copies<E>(
     invariant if is_ordered { tiles.is_in_order_of_need(tiles_of(plan.verified), parts) }
     invariant if is_ordered { tiles.is_in_order_of_need(tiles_of(plan.unverified), parts) }
 
-    Held { verified, unverified } = held(tile)
-    widest = max(verified, unverified)
-    if widest > tiles.full_width(height) { fail PlanError.bad_held_width(tile, widest) }
+    Held { verified, unverified } = look_up(tile, height, held)
     if verified >= needed {
       plan.verified.push(TileCopy { tile, width: verified })
     } else if unverified >= needed {
@@ -146,6 +144,15 @@ fn choose_copies<E>(
   }
 
   plan
+}
+
+// Asks the lookup about a tile, and refuses an answer that no copy of it could have.
+pub fn look_up<E>(tile: Tile, height: Height, held: readonly fn(Tile) -> Held fails E) -> Held
+    fails PlanError | E {
+  answer = held(tile)
+  widest = max(answer.verified, answer.unverified)
+  if widest > tiles.full_width(height) { fail PlanError.bad_held_width(tile, widest) }
+  answer
 }
 
 pub spec fn can_plan(height: Int, request: Request) -> Bool {

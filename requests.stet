@@ -55,7 +55,7 @@ fn subtrees(request: Request) -> List<Span> fails PlanError {
   }
 }
 
-fn locate_hash(entries: Span, height: Height) -> ProofHash {
+pub fn locate_hash(entries: Span, height: Height) -> ProofHash {
   proved require tree.is_aligned(entries.start, entries.end)
   claim result.entries == entries and result.is_right(height)
   claim every part in result.parts { part.is_right(height) and part.node.end() <= entries.end }

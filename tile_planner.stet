@@ -1,4 +1,5 @@
-// Works out which tiles of an append-only log's hash tree a client has to fetch to build a proof.
+// Works out which tiles of an append-only log's hash tree a client has to fetch to build a proof,
+// and how to verify tiles against a tree head.
 
 pub module
 
@@ -11,7 +12,9 @@ import ./plans { can_plan, make_plan }
 import ./requests
 import ./tiles
 import ./tree
+import ./verification { make_verification }
 
+pub type Check = verification.Check
 pub type Count = tree.Count
 pub type Height = tiles.Height
 pub type Held = plans.Held
@@ -25,6 +28,7 @@ pub type Request = requests.Request
 pub type Span = tree.Span
 pub type Tile = tiles.Tile
 pub type TileCopy = plans.TileCopy
+pub type Verification = verification.Verification
 
 // Plans a proof, and counts only verified tiles as held. The lookup is called once for each tile
 // that the proof needs.
@@ -90,6 +94,18 @@ pub restricted fn plan_trusting_cache<E>(
   }
 
   make_plan(height, request, held)
+}
+
+// Plans how to verify the wanted tiles against the head of a tree of this size. The lookup is
+// called once for each tile that's needed, and the tiles that it calls verified are taken to belong
+// to that tree.
+pub fn plan_verification<E>(
+  height: Int,
+  size: Int,
+  wanted: [Tile],
+  held: readonly fn(Tile) -> Held fails E = nothing_held,
+) -> Verification fails PlanError | E {
+  make_verification(height, size, wanted, tile => Held { verified: held(tile).verified })
 }
 
 // The lookup of a client that has no tiles.

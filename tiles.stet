@@ -71,6 +71,19 @@ internal fn Tile.width_at(self, size: Int, height: Height) -> Count {
   if @index == full_tiles { hashes_in_level.floor_mod(full_width(height)) } else { 0 }
 }
 
+internal fn Tile.is_full(self, size: Int, height: Height) -> Bool {
+  claim if result { @level < 62 }
+
+  @width_at(size, height) == full_width(height)
+}
+
+// Returns the tile above a full one, and the position there of the full tile's root.
+internal fn Tile.place_in_parent(self, height: Height) -> (Tile, Count) {
+  require @level < 62
+
+  (Tile { level: @level + 1, index: @index / full_width(height) }, @index % full_width(height))
+}
+
 // The index of the first location that's in the tile, or their number if none is.
 pub spec fn first_need(tile: Tile, locations: [Location]) -> Int {
   opaque

@@ -1,0 +1,160 @@
+// Worked examples of plans to verify tiles. "1/0:256" is the tile of level 1 and index 0, with a
+// width of 256.
+
+import tile_planner {
+  Check, Count, Held, Level, PlanError, Tile, TileCopy, Verification, plan, plan_verification,
+}
+
+fn tile(level: Level, index: Count) -> Tile { Tile { level, index } }
+
+fn name(of: Tile) -> Text { "{of.level}/{of.index}" }
+
+fn list_text(copies: [TileCopy]) -> Text {
+  copies.map(one => "{name(one.tile)}:{one.width}").join(" ")
+}
+
+fn check_text(check: Check) -> Text {
+  match check {
+    :root(hash) => {
+      parts = hash.parts.map(part => "({name(part.tile)}, {part.position}, {part.count})")
+      "root {parts.join(" ")}"
+    }
+    :parent(child, parent, position) => "{name(child)} against {position} of {name(parent)}"
+  }
+}
+
+// Returns a line for each list that isn't empty, and then one for each check.
+fn lines(found: Verification) -> List<Text> {
+  var text = List<Text>()
+  if not found.fetch.is_empty() { text.push("fetch {list_text(found.fetch)}") }
+  if not found.verified.is_empty() { text.push("verified {list_text(found.verified)}") }
+  if not found.unverified.is_empty() { text.push("unverified {list_text(found.unverified)}") }
+  text + found.checks.map(check_text)
+}
+
+// Returns the width that a list such as "1/0:4 2/0:1" gives a tile.
+fn width_in(copies: Str, of: Tile) -> Count {
+  for word in copies.words() {
+    if word.strip_prefix("{name(of)}:") is some(width) {
+      return width.to_int() else panic("a width has to be a number")
+    }
+  }
+
+  0
+}
+
+fn holding(of: Tile, verified: Str, unverified: Str = "") -> Held {
+  Held { verified: width_in(verified, of), unverified: width_in(unverified, of) }
+}
+
+fn never_asked(_tile: Tile) -> Held { panic("the lookup was asked") }
+
+const root_of_27 = "root (2/0, 0, 1) (1/1, 0, 2) (0/6, 0, 2) (0/6, 2, 1)"
+
+test "verifying a proof's tiles takes a tile that the proof doesn't" {
+  wanted = plan(8, :inclusion(entry: 1000, size: 70_000)).fetch.map(one => one.tile)
+  expect wanted == [tile(0, 3), tile(1, 0), tile(1, 1), tile(0, 273)]
+  expect lines(plan_verification(8, 70_000, wanted)) == [
+    "fetch 2/0:1 1/0:256 1/1:17 0/3:256 0/273:112",
+    "root (2/0, 0, 1) (1/1, 0, 16) (1/1, 16, 1) (0/273, 0, 64) (0/273, 64, 32) (0/273, 96, 16)",
+    "1/0 against 0 of 2/0",
+    "0/3 against 3 of 1/0",
+  ]
+}
+
+test "a verified parent is enough if it reaches the tile's hash" {
+  expect lines(plan_verification(8, 70_000, [tile(0, 3)], of => holding(of, "1/0:4")))
+    == ["fetch 0/3:256", "verified 1/0:4", "0/3 against 3 of 1/0"]
+}
+
+test "a parent that's one hash short is fetched, and checked in its turn" {
+  expect lines(plan_verification(8, 70_000, [tile(0, 3)], of => holding(of, "1/0:3 2/0:1")))
+    == ["fetch 1/0:256 0/3:256", "verified 2/0:1", "1/0 against 0 of 2/0", "0/3 against 3 of 1/0"]
+}
+
+test "a partial parent needs no root check if its verified copy is enough" {
+  expect lines(plan_verification(2, 27, [tile(0, 4)], of => holding(of, "1/1:1 2/0:1")))
+    == ["fetch 0/4:4", "verified 1/1:1", "0/4 against 0 of 1/1"]
+}
+
+test "a root check needs the whole of a partial tile that was enough as a parent" {
+  wanted = [tile(0, 4), tile(0, 6), tile(0, 4)]
+  expect lines(plan_verification(2, 27, wanted, of => holding(of, "1/1:1 2/0:1")))
+    == ["fetch 1/1:2 0/4:4 0/6:3", "verified 2/0:1", root_of_27, "0/4 against 0 of 1/1"]
+}
+
+test "a complete tree's root is the one hash of its top tile" {
+  expect lines(plan_verification(2, 16, [tile(0, 2)])) == [
+    "fetch 2/0:1 1/0:4 0/2:4",
+    "root (2/0, 0, 1)",
+    "1/0 against 0 of 2/0",
+    "0/2 against 2 of 1/0",
+  ]
+}
+
+test "unverified copies are fetched again, and a verified one keeps its own width" {
+  found = plan_verification(2, 27, [tile(0, 1)], of => holding(of, "1/1:4", "0/1:4 1/0:3 0/6:4"))
+  expect lines(found) == [
+    "fetch 2/0:1 1/0:4 0/1:4 0/6:3",
+    "verified 1/1:4",
+    root_of_27,
+    "1/0 against 0 of 2/0",
+    "0/1 against 1 of 1/0",
+  ]
+}
+
+test "a tile that's verified already needs no checks, and no other is looked up" {
+  found = plan_verification(2, 27, [tile(0, 6)], of => {
+    if of == tile(0, 6) { Held { verified: 3 } } else { never_asked(of) }
+  })
+
+  expect lines(found) == ["verified 0/6:3"]
+}
+
+test "wanting nothing gives an empty plan, and the lookup isn't asked" {
+  expect plan_verification(2, each(27, 0), [], never_asked) == Verification {}
+}
+
+test "the first wanted tile that doesn't exist is refused, before the lookup is asked" {
+  expect plan_verification(
+    2,
+    27,
+    [tile(0, 1), tile(0, 7), tile(3, 0)],
+    never_asked,
+  ) fails :no_such_tile(Tile { level: 0, index: 7 }, 27)
+  expect plan_verification(2, 27, [tile(3, 0), tile(0, 7)], never_asked) fails :no_such_tile(
+    Tile { level: 3, index: 0 },
+    27,
+  )
+  expect plan_verification(2, 0, [tile(0, 0)], never_asked) fails :no_such_tile(
+    Tile { level: 0, index: 0 },
+    0,
+  )
+}
+
+test "a bad height is refused first, and then a negative size, even with nothing wanted" {
+  wanted = [tile(0, 7)].first_items(each(0, 1)).map(one => one)
+  height = each(Int.min_value(), 0, 63)
+  expect plan_verification(height, -1, wanted, never_asked) fails :bad_height(named)
+    and named == height
+  expect plan_verification(2, -1, wanted, never_asked) fails :negative_size(-1)
+}
+
+test "a refusal says what was wrong" {
+  expect "{PlanError.negative_size(-1)}" == "a tree can't have size -1"
+  expect "{PlanError.no_such_tile(tile(0, 7), 27)}" == "a tree of size 27 has no tile 7 of level 0"
+}
+
+test "an impossible unverified width is ignored" {
+  expect plan_verification(2, 27, [tile(0, 1)], of => holding(of, "", "1/0:5"))
+    == plan_verification(2, 27, [tile(0, 1)])
+}
+
+test "the tallest tiles of the largest tree can be verified" {
+  found = plan_verification(62, Int.max_value(), [tile(0, 0)])
+  expect list_text(found.fetch) == "1/0:1 0/0:{1 << 62} 0/1:{(1 << 62) - 1}"
+  expect found.verified.is_empty() and found.unverified.is_empty()
+  expect found.checks is [:root(hash), last]
+    and hash.parts.size == 63
+    and check_text(last) == "0/0 against 0 of 1/0"
+}
