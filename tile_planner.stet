@@ -108,5 +108,16 @@ pub fn plan_verification<E>(
   make_verification(height, size, wanted, tile => Held { verified: held(tile).verified })
 }
 
+// Plans as plan_verification does, but lists an unverified copy in place of a tile to fetch, if
+// it's wide enough. The copy is checked just as a fetched one would be, so this trusts nothing.
+pub fn plan_verification_with_cache<E>(
+  height: Int,
+  size: Int,
+  wanted: [Tile],
+  held: readonly fn(Tile) -> Held fails E,
+) -> Verification fails PlanError | E {
+  make_verification(height, size, wanted, held)
+}
+
 // The lookup of a client that has no tiles.
 pub fn nothing_held(_tile: Tile) -> Held { Held {} }

@@ -100,7 +100,14 @@ fn list_needs(needs: Needs, take root: ProofHash?, size: Count, height: Height) 
       continue
     }
 
-    plan.fetch.push(TileCopy { tile, width: tile.width_at(size, height) })
+    // The head can't vouch for a wider copy's other hashes, so they aren't listed.
+    whole = TileCopy { tile, width: tile.width_at(size, height) }
+    if need.held.unverified >= whole.width {
+      plan.unverified.push(whole)
+    } else {
+      plan.fetch.push(whole)
+    }
+
     if tile.is_full(size, height) {
       (parent, position) = tile.place_in_parent(height)
       plan.checks.push(:parent(tile, parent, position))

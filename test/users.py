@@ -27,18 +27,27 @@ def readme_block(after):
 
 
 EXAMPLE = readme_block(after="`stet add FOLDER logs/tile_planner`")
-CALLS = ["plan", "plan_trusting_cache"]
+
+# What each call is asked to plan, which takes just the one tile of a tree of 7 entries.
+PROOF = "8, :inclusion(entry: 0, size: 7)"
+VERIFICATION = "8, 7, [tile_planner.Tile { level: 0, index: 0 }]"
+CALLS = {
+    "plan": PROOF,
+    "plan_trusting_cache": PROOF,
+    "plan_verification": VERIFICATION,
+    "plan_verification_with_cache": VERIFICATION,
+}
 
 
 def program(call, lookup="Held { unverified: 7 }", imports="", setup=""):
-    """Returns a program that plans one proof, and prints how many tiles it has to fetch."""
+    """Returns a program that makes one plan, and prints how many tiles it has to fetch."""
     return f"""
         {imports}
         import logs/tile_planner {{ Held, {call} }}
 
         fn main() {{
           {setup}
-          found = {call}(8, :inclusion(entry: 0, size: 7), _ => {{ {lookup} }})
+          found = {call}({CALLS[call]}, _ => {{ {lookup} }})
           Console.print("{{found.fetch.size}}")
         }}
     """
@@ -101,7 +110,7 @@ class UserProject(unittest.TestCase):
         self.assertRegex(tested.stderr, r"Tested +[1-9]\d* tests? passed")
 
     # A user's `must not panic` covers the package too, but can't use its `proved require` lines.
-    def test_a_program_that_must_not_panic_or_hang_can_make_both_calls(self):
+    def test_a_program_that_must_not_panic_or_hang_can_make_every_call(self):
         self.write("src/main.stet", """
             must not panic
             must terminate
@@ -119,6 +128,10 @@ class UserProject(unittest.TestCase):
               request = Request.inclusion(entry: 0, size: 7)
               _ = plan(8, request, lookup)
               _ = plan_trusting_cache(8, request, lookup)
+
+              wanted = [Tile { level: 0, index: 3 }]
+              _ = tile_planner.plan_verification(8, 70_000, wanted, lookup)
+              _ = tile_planner.plan_verification_with_cache(8, 70_000, wanted, lookup)
             }
         """)
         self.passes("prove", "--thorough")
@@ -133,6 +146,11 @@ class UserProject(unittest.TestCase):
 
         self.write("src/main.stet", program("plan"))
         self.assertEqual(self.passes("run"), "1\n")
+
+    def test_a_program_that_bans_trusting_the_cache_may_verify_it(self):
+        self.configure("limits\n  nobody may use other opt-outs")
+        self.write("src/main.stet", program("plan_verification_with_cache"))
+        self.assertEqual(self.passes("run"), "0\n")
 
     def test_a_restricted_folder_needs_a_grant_to_trust_the_cache(self):
         self.write("src/main.stet", """

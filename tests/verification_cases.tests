@@ -3,6 +3,7 @@
 
 import tile_planner {
   Check, Count, Held, Level, PlanError, Tile, TileCopy, Verification, plan, plan_verification,
+  plan_verification_with_cache,
 }
 
 fn tile(level: Level, index: Count) -> Tile { Tile { level, index } }
@@ -48,6 +49,26 @@ fn holding(of: Tile, verified: Str, unverified: Str = "") -> Held {
 }
 
 fn never_asked(_tile: Tile) -> Held { panic("the lookup was asked") }
+
+// Makes either of the two calls, so that a test which uses this runs once for each.
+fn either_call(
+  height: Int,
+  size: Int,
+  wanted: [Tile],
+  held: readonly fn(Tile) -> Held,
+) -> Verification {
+  if each(false, true) {
+    plan_verification_with_cache(height, size, wanted, held)
+  } else {
+    plan_verification(height, size, wanted, held)
+  }
+}
+
+// These refusals come before the lookup is asked.
+fn refusal(height: Int, size: Int, wanted: [Tile]) -> PlanError? {
+  _ = either_call(height, size, wanted, never_asked) catch e { return e }
+  none
+}
 
 const root_of_27 = "root (2/0, 0, 1) (1/1, 0, 2) (0/6, 0, 2) (0/6, 2, 1)"
 
@@ -112,32 +133,21 @@ test "a tile that's verified already needs no checks, and no other is looked up"
 }
 
 test "wanting nothing gives an empty plan, and the lookup isn't asked" {
-  expect plan_verification(2, each(27, 0), [], never_asked) == Verification {}
+  expect either_call(2, each(27, 0), [], never_asked) == Verification {}
 }
 
-test "the first wanted tile that doesn't exist is refused, before the lookup is asked" {
-  expect plan_verification(
-    2,
-    27,
-    [tile(0, 1), tile(0, 7), tile(3, 0)],
-    never_asked,
-  ) fails :no_such_tile(Tile { level: 0, index: 7 }, 27)
-  expect plan_verification(2, 27, [tile(3, 0), tile(0, 7)], never_asked) fails :no_such_tile(
-    Tile { level: 3, index: 0 },
-    27,
-  )
-  expect plan_verification(2, 0, [tile(0, 0)], never_asked) fails :no_such_tile(
-    Tile { level: 0, index: 0 },
-    0,
-  )
+test "the first wanted tile that doesn't exist is refused" {
+  expect refusal(2, 27, [tile(0, 1), tile(0, 7), tile(3, 0)]) == :no_such_tile(tile(0, 7), 27)
+  expect refusal(2, 27, [tile(3, 0), tile(0, 7)]) == :no_such_tile(tile(3, 0), 27)
+  expect refusal(2, 0, [tile(0, 0)]) == :no_such_tile(tile(0, 0), 0)
 }
 
 test "a bad height is refused first, and then a negative size, even with nothing wanted" {
-  wanted = [tile(0, 7)].first_items(each(0, 1)).map(one => one)
   height = each(Int.min_value(), 0, 63)
-  expect plan_verification(height, -1, wanted, never_asked) fails :bad_height(named)
-    and named == height
-  expect plan_verification(2, -1, wanted, never_asked) fails :negative_size(-1)
+  expect refusal(height, -1, [tile(0, 7)]) == :bad_height(height)
+  expect refusal(height, -1, []) == :bad_height(height)
+  expect refusal(2, -1, [tile(0, 7)]) == :negative_size(-1)
+  expect refusal(2, -1, []) == :negative_size(-1)
 }
 
 test "a refusal says what was wrong" {
@@ -148,6 +158,36 @@ test "a refusal says what was wrong" {
 test "an impossible unverified width is ignored" {
   expect plan_verification(2, 27, [tile(0, 1)], of => holding(of, "", "1/0:5"))
     == plan_verification(2, 27, [tile(0, 1)])
+}
+
+test "a cached copy is listed at the tile's width, and checked as a fetched one is" {
+  found = plan_verification_with_cache(2, 27, [tile(0, 1)], of => {
+    holding(of, "1/1:4", "0/1:4 1/0:3 0/6:4")
+  })
+
+  expect lines(found) == [
+    "fetch 2/0:1 1/0:4",
+    "verified 1/1:4",
+    "unverified 0/1:4 0/6:3",
+    root_of_27,
+    "1/0 against 0 of 2/0",
+    "0/1 against 1 of 1/0",
+  ]
+}
+
+test "a verified copy that's enough is preferred to a whole cached one" {
+  found = plan_verification_with_cache(2, 27, [tile(0, 1)], of => holding(of, "1/0:2", "1/0:4"))
+  expect lines(found) == ["fetch 0/1:4", "verified 1/0:2", "0/1 against 1 of 1/0"]
+}
+
+test "the call that uses the cache refuses an impossible unverified width, even an unused one" {
+  verified = each("", "1/0:4")
+  expect plan_verification_with_cache(
+    2,
+    27,
+    [tile(0, 1)],
+    of => holding(of, verified, "1/0:5"),
+  ) fails :bad_held_width(Tile { level: 1, index: 0 }, 5)
 }
 
 test "the tallest tiles of the largest tree can be verified" {
