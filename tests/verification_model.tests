@@ -1,0 +1,250 @@
+// Compares both calls that verify tiles with a slow model, which applies the rules until nothing
+// changes, and shares no code with the planner.
+
+import sim
+import tile_planner {
+  Count, Height, Held, PlanError, Tile, TileCopy, Verification, plan_verification,
+  plan_verification_with_cache,
+}
+
+// Returns how many hashes each level of tiles has, from the leaves up.
+fn level_sizes(height: Int, size: Int) -> List<Int> {
+  var sizes = List<Int>(), hashes = size
+  while hashes > 0 {
+    sizes.push(hashes)
+    hashes /= 1 << height
+  }
+
+  sizes
+}
+
+fn width_of(tile: Tile, height: Int, size: Int) -> Int {
+  min(level_sizes(height, size)[tile.level] - tile.index * (1 << height), 1 << height)
+}
+
+// From the highest level down.
+fn partial_tiles(height: Int, size: Int) -> List<Tile> {
+  var partial = List<Tile>()
+  for level, hashes in reverse level_sizes(height, size) {
+    if hashes % (1 << height) > 0 { partial.push(Tile { level, index: hashes / (1 << height) }) }
+  }
+
+  partial
+}
+
+fn above(tile: Tile, height: Int) -> Tile {
+  Tile { level: tile.level + 1, index: tile.index / (1 << height) }
+}
+
+fn needed_widths(height: Int, size: Int, wanted: [Tile], held: fn(Tile) -> Held) -> Map<Tile, Int> {
+  var needs = Map.of(wanted, tile => (tile, width_of(tile, height, size)))
+  loop {
+    var more = copy needs
+    for tile, needed in needs {
+      if held(tile).verified >= needed { continue }
+      if width_of(tile, height, size) == 1 << height {
+        parent = above(tile, height)
+        more[parent] = max(more.get(parent) else 0, tile.index % (1 << height) + 1)
+      } else {
+        for other in partial_tiles(height, size) { more[other] = width_of(other, height, size) }
+      }
+    }
+
+    if more == needs { return needs }
+    needs = more
+  }
+}
+
+// A plan, with each of the root's parts as just its tile, position and count.
+data Outline {
+  root_parts: List<(Tile, Int, Int)> = [],
+  parent_checks: List<(Tile, Tile, Int)> = [],
+  fetch: List<TileCopy> = [],
+  verified: List<TileCopy> = [],
+  unverified: List<TileCopy> = [],
+}
+
+fn outline(found: Verification) -> Outline {
+  var seen = Outline { fetch: found.fetch, verified: found.verified, unverified: found.unverified }
+  for at, check in found.checks {
+    match check {
+      :root(hash) => {
+        expect at == 0 and not hash.parts.is_empty()
+        seen.root_parts = hash.parts.map(part => (part.tile, part.position, part.count))
+      }
+      :parent(tile, parent, position) => seen.parent_checks.push((tile, parent, position))
+    }
+  }
+
+  seen
+}
+
+// Each partial tile is cut into runs by the binary digits of its width.
+fn root_parts(height: Int, size: Int) -> List<(Tile, Int, Int)> {
+  var parts = List<(Tile, Int, Int)>()
+  for tile in partial_tiles(height, size) {
+    width = width_of(tile, height, size)
+    var position = 0
+    for bit in reverse 0..height {
+      if position + (1 << bit) > width { continue }
+      parts.push((tile, position, 1 << bit))
+      position += 1 << bit
+    }
+  }
+
+  parts
+}
+
+fn model(
+  height: Int,
+  size: Int,
+  wanted: [Tile],
+  uses_cache: Bool,
+  held: fn(Tile) -> Held,
+) -> Outline {
+  needs = needed_widths(height, size, wanted, held)
+  var expected = Outline {}
+  for level in reverse 0..63 {
+    for index in needs.keys().filter(tile => tile.level == level).map(tile => tile.index).sorted() {
+      tile = Tile { level, index }
+      width = width_of(tile, height, size)
+      if held(tile).verified >= needs[tile] {
+        expected.verified.push(TileCopy { tile, width: held(tile).verified })
+        continue
+      }
+
+      if uses_cache and held(tile).unverified >= width {
+        expected.unverified.push(TileCopy { tile, width })
+      } else {
+        expected.fetch.push(TileCopy { tile, width })
+      }
+
+      if width == 1 << height {
+        expected.parent_checks.push((tile, above(tile, height), index % (1 << height)))
+      } else {
+        expected.root_parts = root_parts(height, size)
+      }
+    }
+  }
+
+  expected
+}
+
+fn call<E>(
+  height: Int,
+  size: Int,
+  wanted: [Tile],
+  uses_cache: Bool,
+  held: readonly fn(Tile) -> Held fails E,
+) -> Verification {
+  if uses_cache {
+    plan_verification_with_cache(height, size, wanted, held)
+  } else {
+    plan_verification(height, size, wanted, held)
+  }
+}
+
+// Draws some of a tree's tiles, most of them near an end of a level, so that they share parents.
+fn draw_tiles(height: Int, size: Int) -> List<Tile> {
+  sizes = level_sizes(height, size)
+  List.filled_by(1 + Sim.below(6), _ => {
+    level = sim.one_of([0, Sim.below(sizes.size)])
+    last = (sizes[level] - 1) / (1 << height)
+    near = min(Sim.below(6), last)
+    Tile { level, index: sim.one_of([near, last - near, Sim.below(last + 1)]) }
+  })
+}
+
+// Draws a possible width, which is often none, or within one of what's needed.
+fn draw_width(tile: Tile, height: Int, size: Int) -> Int {
+  whole = width_of(tile, height, size)
+  min(sim.one_of([0, 0, Sim.below(7), whole - 1, whole, whole + 1]), 1 << height)
+}
+
+// The claims about a lookup only cover one that computes its answer. This one uses a port, as a
+// lookup that reads files does, and would give another answer if it were asked again.
+port Disk {
+  widths(tile: Tile, height: Int, size: Int) readonly -> Held
+}
+
+type ChangingDisk {}
+
+ChangingDisk is Disk {
+  fn widths(self, tile: Tile, height: Int, size: Int) -> Held {
+    Held { verified: draw_width(tile, height, size), unverified: draw_width(tile, height, size) }
+  }
+}
+
+with Disk = ChangingDisk {}
+
+fn compare_with_model(height: Int, size: Int) {
+  uses_cache = each(false, true)
+  wanted = draw_tiles(height, size)
+  found = call(height, size, wanted, uses_cache, tile => Disk.widths(tile, height, size))
+  answers =
+    Map.of(Disk.widths.calls, one => (one.args.tile, one.result else panic("there was no answer")))
+  expect outline(found) == model(height, size, wanted, uses_cache, tile => answers[tile])
+
+  // The lookup was asked once about each needed tile, and about no other.
+  expect Disk.widths.calls.size == needed_widths(height, size, wanted, tile => answers[tile]).size
+
+  // The order and repeats of the wanted tiles make no difference.
+  expect call(height, size, wanted.reversed() + wanted, uses_cache, tile => answers[tile]) == found
+}
+
+type Entries = Int where it >= 1
+
+test "a plan follows the rules in a tree of any size" (height: Height, size: Entries) {
+  compare_with_model(height, size)
+}
+
+type LowHeight = Int where 1 <= it <= 3
+type FewEntries = Int where 1 <= it <= 600
+
+test "a plan follows the rules in a small tree of many levels" (
+  height: LowHeight,
+  size: FewEntries,
+) {
+  compare_with_model(height, size)
+}
+
+test "a plan follows the rules for every store of a tiny tree" {
+  // At height 1, a tree of 7 entries has these tiles. The last of each level is partial.
+  all = [(0, 0), (0, 1), (0, 2), (0, 3), (1, 0), (1, 1), (2, 0)].map(((level, index)) => Tile {
+    level,
+    index,
+  })
+
+  wanted = [all[each(0..7)], all[each(0, 2, 3)]]
+  for store in 0..Int(3).pow(7) {
+    // The store's digits in base 3 are the tiles' verified widths.
+    var held = Map<Tile, Held>()
+    for at, tile in all { held[tile] = Held { verified: store / Int(3).pow(at) % 3 } }
+    expect outline(plan_verification(1, 7, wanted, tile => held[tile]))
+      == model(1, 7, wanted, false, tile => held[tile])
+  }
+}
+
+data Unreadable { tile: Tile }
+
+test "whichever needed tile goes wrong, the caller is told which and why" (
+  height: Height,
+  size: Entries,
+  too_wide: Count,
+) {
+  uses_cache = each(false, true)
+  wanted = draw_tiles(height, size)
+  bad = sim.one_of(needed_widths(height, size, wanted, _ => Held {}).keys())
+
+  if each(false, true) {
+    expect call(height, size, wanted, uses_cache, tile => {
+      if tile == bad { fail Unreadable { tile } }
+      Held {}
+    }) fails Unreadable(failure) and failure.tile == bad
+  } else {
+    width = max(too_wide, (1 << height) + 1)
+    expect call(height, size, wanted, uses_cache, tile => Held {
+      verified: if tile == bad { width } else { 0 },
+    }) fails PlanError(error) and error == :bad_held_width(bad, width)
+  }
+}
