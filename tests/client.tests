@@ -1,9 +1,14 @@
 // Plays a client against a small log. It builds each proof from only the tiles in the plan, and
-// checks it by the algorithms of RFC 9162, which share nothing with the planner.
+// checks it by the algorithms of RFC 9162, which share nothing with the planner. It also makes the
+// checks that verify tiles, on true tiles and on tampered ones.
 //
 // A hash here is the text of its subtree, as in "((0 1) 2)", so that two can't collide.
 
-import tile_planner { Held, Plan, Request, Tile, TileCopy, plan, plan_trusting_cache }
+import sim
+import tile_planner {
+  Check, Held, Plan, ProofHash, Request, Tile, TileCopy, Verification, plan, plan_trusting_cache,
+  plan_verification, plan_verification_with_cache,
+}
 
 fn join(left: Str, right: Str) -> Text { "({left} {right})" }
 
@@ -34,24 +39,23 @@ fn publish(size: Int, height: Int) -> Map<Tile, List<Text>> {
   tiles
 }
 
-// Builds a proof from the plan's tiles, and expects each of them to be used.
-fn build_proof(found: Plan, tiles: Map<Tile, List<Text>>) -> List<Text> {
-  var proof = List<Text>(), used = Set<Tile>()
-  for hash in found.proof {
-    var parts = List<Text>()
-    for part in hash.parts {
-      row = tiles.get(part.tile) else panic("a needed tile isn't in the plan")
-      parts.push(root_of(row[part.position..part.position + part.count]))
-      used.add(part.tile)
-    }
-
-    var root = parts.pop() else panic("a hash has no parts")
-    while parts.pop() is some(left) { root = join(left, root) }
-    proof.push(root)
+fn read_hash(hash: ProofHash, tiles: Map<Tile, List<Text>>) -> Text {
+  var parts = List<Text>()
+  for part in hash.parts {
+    row = tiles.get(part.tile) else panic("a needed tile isn't in the plan")
+    parts.push(root_of(row[part.position..part.position + part.count]))
   }
 
+  var root = parts.pop() else panic("a hash has no parts")
+  while parts.pop() is some(left) { root = join(left, root) }
+  root
+}
+
+// Builds a proof from the plan's tiles, and expects each of them to be used.
+fn build_proof(found: Plan, tiles: Map<Tile, List<Text>>) -> List<Text> {
+  used = Set.of(found.proof.flat_map(hash => hash.parts).map(part => part.tile))
   expect used.size == tiles.size
-  proof
+  found.proof.map(hash => read_hash(hash, tiles))
 }
 
 // RFC 9162, section 2.1.3.2.
@@ -177,4 +181,95 @@ test "a client with tiles from other sizes builds a good proof, and fetches only
 
 fn held_in(verified: Map<Tile, List<Text>>, cache: Map<Tile, List<Text>>, tile: Tile) -> Held {
   Held { verified: width_in(verified, tile), unverified: width_in(cache, tile) }
+}
+
+fn passes(check: Check, tiles: Map<Tile, List<Text>>, head: Str) -> Bool {
+  match check {
+    :root(hash) => read_hash(hash, tiles) == head
+    :parent(tile, parent, position) => root_of(tiles[tile]) == tiles[parent][position]
+  }
+}
+
+// Expects each check to compare with something that's known to be good by then, and each listed
+// tile to be wanted or read.
+fn expect_chain_of_trust(found: Verification, wanted: [Tile]) {
+  var trusted = Set.of(found.verified.map(one => one.tile)), used = Set.of(wanted)
+  for check in found.checks {
+    match check {
+      :root(hash) => for part in hash.parts {
+        trusted.add(part.tile)
+        used.add(part.tile)
+      }
+      :parent(tile, parent, _) => {
+        expect trusted.has(parent)
+        trusted.add(tile)
+        used.extend([tile, parent])
+      }
+    }
+  }
+
+  expect used == trusted
+  expect used == Set.of((found.fetch + found.verified + found.unverified).map(one => one.tile))
+}
+
+// Makes the plan's checks on true tiles, and then with each hash that's to be verified changed.
+fn verify_tiles(
+  height: Int,
+  size: Int,
+  wanted: [Tile],
+  verified: Map<Tile, List<Text>> = Map(),
+  cache: Map<Tile, List<Text>> = Map(),
+) {
+  found = if not cache.is_empty() {
+    plan_verification_with_cache(height, size, wanted, tile => held_in(verified, cache, tile))
+  } else {
+    plan_verification(height, size, wanted, tile => held_in(verified, cache, tile))
+  }
+
+  log = publish(size, height)
+  var tiles = Map<Tile, List<Text>>()
+  load(edit tiles, found.fetch, log)
+  load(edit tiles, found.verified, verified)
+  cut = Map.of(found.unverified, one => (one.tile, copy cache[one.tile][..one.width]))
+  load(edit tiles, found.unverified, cut)
+  expect wanted.all(tile => tiles[tile].size >= log[tile].size)
+  expect_chain_of_trust(found, wanted)
+
+  head = root_of(leaves(size))
+  expect found.checks.all(check => passes(check, tiles, head))
+  for one in found.fetch + found.unverified {
+    for position in 0..one.width {
+      true_hash = replace(edit tiles[one.tile][position], "forged")
+      expect not found.checks.all(check => passes(check, tiles, head))
+      tiles[one.tile][position] = true_hash
+    }
+  }
+}
+
+test "every tile of a small tree can be verified, and no changed hash gets through" {
+  height = each(1..=4)
+  size = each(1..=35)
+  all = publish(size, height).keys()
+  for tile in all { verify_tiles(height, size, [tile]) }
+  verify_tiles(height, size, all)
+}
+
+// Returns about half of the log's tiles, each as it was at a size of its own.
+fn draw_store(height: Int) -> Map<Tile, List<Text>> {
+  var store = publish(120, height)
+  store.retain((_, _) => Sim.below(2) == 0)
+  for _, edit hashes in store { hashes.truncate(1 + Sim.below(2 * hashes.size)) }
+  store
+}
+
+test "a client with tiles from other sizes verifies true tiles, and no changed hash gets through" (
+  height: SmallHeight,
+  last_entry: SmallSize,
+) {
+  size = last_entry + 1
+  all = publish(size, height).keys()
+  wanted = List.filled_by(1 + Sim.below(4), _ => sim.one_of(all))
+  verified = draw_store(height)
+  verify_tiles(height, size, wanted, verified)
+  verify_tiles(height, size, wanted, verified, cache: draw_store(height))
 }
