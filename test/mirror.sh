@@ -1,0 +1,37 @@
+#!/bin/sh
+# Plans to verify 100,000 tiles in a built program, and fails if that takes more than seconds. The
+# tiles are out of order and spread over the largest tree, so at height 1 they need 4.7 million.
+
+set -eu
+package=$PWD
+project=$(mktemp -d)
+trap 'rm -rf "$project"' EXIT
+cd "$project"
+
+stet new . tool empty
+stet add "$package" logs/tile_planner
+cat > src/main.stet <<'END_OF_PROGRAM'
+import logs/tile_planner { Held, Tile, plan_verification, plan_verification_with_cache }
+
+const count = 100_000
+
+fn main() {
+  size = Int.max_value()
+  for height in [1, 8] {
+    step = (size >> height) / count
+    wanted = List.filled_by(count, at => Tile { level: 0, index: at * 7919 % count * step })
+    fetched = plan_verification(height, size, wanted).fetch
+    cached =
+      plan_verification_with_cache(height, size, wanted, _ => Held { unverified: 1 << height })
+    if cached.unverified != fetched { panic("the two calls check different tiles") }
+    Console.print("{fetched.size} tiles, {cached.checks.size} checks")
+  }
+}
+END_OF_PROGRAM
+
+stet build
+timeout 30 tmp/main > printed
+diff - printed <<'END_OF_OUTPUT'
+4731117 tiles, 4731055 checks
+532902 tiles, 532895 checks
+END_OF_OUTPUT
