@@ -38,3 +38,6 @@ pub fn Server.fetch(self, wanted: TileCopy) -> List<Hash> {
     root_of(@leaves[start..start + entries_per_hash])
   })
 }
+
+// From now on the server's tiles have another hash for this entry, but its head stays the same.
+pub fn Server.tamper_with(edit self, entry: Int) { @leaves[entry] = sha256("forged") }
