@@ -113,3 +113,13 @@ pub spec fn ProofHash.is_right(self, height: Height) -> Bool {
         and @parts[i].node.level < @parts[i - 1].node.level
     }
 }
+
+// The hash is that of the whole tree, and its parts are right.
+pub spec fn ProofHash.is_root(self, size: Int, height: Height) -> Bool {
+  @entries.start == 0 and @entries.end == size and @is_right(height)
+}
+
+// The hash at this position of the tile goes into one of the parts.
+pub spec fn ProofHash.takes_in(self, tile: Tile, position: Int) -> Bool {
+  any part in @parts { part.tile == tile and part.position <= position < part.end() }
+}

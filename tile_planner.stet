@@ -105,6 +105,8 @@ pub fn plan_verification<E>(
   wanted: [Tile],
   held: readonly fn(Tile) -> Held fails E = nothing_held,
 ) -> Verification fails PlanError | E {
+  claim if succeeds { result.answers(wanted, size, height) }
+
   make_verification(height, size, wanted, tile => Held { verified: held(tile).verified })
 }
 
@@ -116,6 +118,8 @@ pub fn plan_verification_with_cache<E>(
   wanted: [Tile],
   held: readonly fn(Tile) -> Held fails E,
 ) -> Verification fails PlanError | E {
+  claim if succeeds { result.answers(wanted, size, height) }
+
   make_verification(height, size, wanted, held)
 }
 

@@ -73,6 +73,7 @@ internal fn Tile.width_at(self, size: Int, height: Height) -> Count {
 
 internal fn Tile.is_full(self, size: Int, height: Height) -> Bool {
   claim if result { @level < 62 }
+  claim result == @has_hashes(1 << height, size, height)
 
   @width_at(size, height) == full_width(height)
 }
@@ -80,6 +81,7 @@ internal fn Tile.is_full(self, size: Int, height: Height) -> Bool {
 // Returns the tile above a full one, and the position there of the full tile's root.
 internal fn Tile.place_in_parent(self, height: Height) -> (Tile, Count) {
   require @level < 62
+  claim @hangs_from(result.0, result.1, height)
 
   (Tile { level: @level + 1, index: @index / full_width(height) }, @index % full_width(height))
 }
@@ -119,6 +121,21 @@ pub spec fn Tile.entry_at(self, position: Int, height: Height) -> Int {
   ((@index << height) + position) << (@level * height)
 }
 
+// Dividing the tile's index by the full width gives its parent's index, and the position there.
+pub spec fn Tile.hangs_from(self, parent: Tile, position: Int, height: Height) -> Bool {
+  parent.level == @level + 1
+    and parent.index == @index / (1 << height)
+    and position == @index % (1 << height)
+}
+
+// The tile, when it's full, is over just the entries that are below one hash of the other.
+pub spec fn Tile.has_same_entries(self, other: Tile, position: Int, height: Height) -> Bool {
+  opaque
+
+  @entry_at(0, height) == other.entry_at(position, height)
+    and @entry_at(1 << height, height) == other.entry_at(position + 1, height)
+}
+
 // How many hashes a copy of the tile has to have to include this location.
 pub spec fn Location.end(self) -> Int { @position + @count }
 
@@ -139,4 +156,13 @@ pub proof fn location_exists(location: Location, size: Int, height: Height) {
   require location.is_right(height), location.node.end() <= size
   claim location.tile.has_hashes(1, size, height)
   claim location.tile.has_hashes(location.end(), size, height)
+}
+
+pub proof fn parent_is_above(tile: Tile, parent: Tile, position: Int, size: Int, height: Height) {
+  require tile.has_hashes(1 << height, size, height), tile.hangs_from(parent, position, height)
+  claim tile.has_same_entries(parent, position, height)
+  claim parent.has_hashes(position + 1, size, height)
+
+  shift_of_sum(height, tile.level * height)
+  prove (parent.index << height) + position == tile.index
 }

@@ -1,9 +1,12 @@
 // Works out which tiles and checks a client needs to verify some tiles against a tree head.
 
+part verification_rules, proofs/verification
+
 import ./errors { PlanError }
 import ./plans { Held, TileCopy, look_up }
+import ./proofs/root_cover
 import ./requests { ProofHash }
-import ./tiles { Height, Tile }
+import ./tiles { Height, Location, Tile }
 import ./tree { Count, Span }
 
 pub type Check =
@@ -34,6 +37,8 @@ pub fn make_verification<E>(
   wanted: [Tile],
   held: readonly fn(Tile) -> Held fails E,
 ) -> Verification fails PlanError | E {
+  claim if succeeds { result.answers(wanted, size, height) }
+
   tile_height = Height.of(height) else fail PlanError.bad_height(height)
   if size < 0 { fail PlanError.negative_size(size) }
   if wanted.first_where(tile => tile.width_at(size, tile_height) == 0) is some(missing) {
@@ -41,7 +46,14 @@ pub fn make_verification<E>(
   }
 
   var needs = Needs()
-  for tile in wanted {
+  for at, tile in wanted {
+    invariant is_complete(needs, size, tile_height)
+    invariant every i in 0..at {
+      has_need(needs, wanted[i], wanted[i].width_at(size, tile_height))
+    }
+
+    invariant has_reasons(needs, wanted, [], size, tile_height)
+
     add_need(edit needs, tile, tile.width_at(size, tile_height), size, tile_height, held)
   }
 
@@ -49,14 +61,29 @@ pub fn make_verification<E>(
   var root: ProofHash? = none
   if needs.any((tile, need) => need.calls_for_check() and not tile.is_full(size, tile_height)) {
     hash = requests.locate_hash(Span { start: 0, end: size }, tile_height)
-    for part in hash.parts {
+    spec before_root = needs
+    prove every part in hash.parts { part.tile.has_hashes(part.end(), size, tile_height) } by {
+      tiles.location_exists(part, size, tile_height)
+    }
+
+    for at, part in hash.parts {
+      invariant is_complete(needs, size, tile_height) and has_grown(before_root, needs)
+      invariant every i in 0..at { has_need(needs, hash.parts[i].tile, hash.parts[i].end()) }
+      invariant has_reasons(needs, wanted, hash.parts, size, tile_height)
+
+      spec before = needs
       add_need(edit needs, part.tile, part.position + part.count, size, tile_height, held)
+      proof keeps_reasons(before, needs, wanted, hash.parts, at, size, tile_height)
     }
 
     root = hash
   }
 
-  list_needs(needs, root, size, tile_height)
+  plan = list_needs(needs, root, size, tile_height)
+  proof lists_wanted(plan, needs, root, wanted, size, tile_height)
+  proof checks_hold(plan, needs, root, size, tile_height)
+  proof lists_only_needed(plan, needs, root, wanted, size, tile_height)
+  plan
 }
 
 // Adds a need for a tile's first hashes. If that leaves a full tile to be checked, a hash of its
@@ -69,8 +96,27 @@ fn add_need<E>(
   height: Height,
   held: readonly fn(Tile) -> Held fails E,
 ) fails PlanError | E {
+  spec starts_well =
+    is_complete(old needs, size, height) and first_tile.has_hashes(first_width, size, height)
+
+  claim if succeeds and starts_well {
+    is_complete(needs, size, height)
+      and has_need(needs, first_tile, first_width)
+      and has_grown(old needs, needs)
+      and grew_only_for(first_tile, first_width, old needs, needs, size, height)
+  }
+
   var tile = first_tile, width = first_width
   loop {
+    invariant if starts_well {
+      is_complete_but_for(tile, width, needs, size, height)
+        and has_grown(old needs, needs)
+        and grew_only_for(first_tile, first_width, old needs, needs, size, height)
+    }
+
+    invariant (tile == first_tile and width == first_width)
+      or (has_need(needs, first_tile, first_width)
+        and is_for_child(needs, tile, width, size, height))
     decreases 62 - tile.level
 
     before = needs.get(tile) else Need { width: 0, held: look_up(tile, height, held) }
@@ -80,21 +126,40 @@ fn add_need<E>(
     if not (is_new_check and tile.is_full(size, height)) { return }
 
     (parent, position) = tile.place_in_parent(height)
+    proof tiles.parent_is_above(tile, parent, position, size, height)
     tile = parent
     width = position + 1
   }
 }
 
 // Goes from the top of the tree down, so that a tile is checked before any is compared with it.
-fn list_needs(needs: Needs, take root: ProofHash?, size: Count, height: Height) -> Verification {
+fn list_needs(needs: Needs, root: ProofHash?, size: Count, height: Height) -> Verification {
+  claim result.follows(needs, root, size, height)
+  claim result.is_in_order() and result.lists_no_tile_twice()
+
   var plan = Verification {}
   if root is some(hash) { plan.checks.push(:root(hash)) }
 
   var entries = needs.entry_list()
   entries.sort_by(entry => (-entry.key.level, entry.key.index))
-  for entry in entries {
+  prove every j in 0..entries.size {
+    every i in 0..j { comes_before(entries[i].key, entries[j].key) }
+  }
+
+  prove every entry in entries { needs.get(entry.key) == entry.value }
+  prove every tile, _ in needs {
+    any entry in entries { entry.key == tile }
+  }
+
+  for at, entry in entries {
+    invariant plan.comes_from(needs, root, size, height)
+    invariant every i in 0..at { plan.meets(entries[i].key, entries[i].value, size, height) }
+    invariant plan.is_in_order() and plan.lists_no_tile_twice()
+    invariant every j in at..entries.size { plan.ends_before(entries[j].key) }
+
     tile = entry.key
     need = entry.value
+    prove plan.times_listed(tile) == 0
     if not need.calls_for_check() {
       plan.verified.push(TileCopy { tile, width: need.held.verified })
       continue

@@ -5,7 +5,7 @@ import json
 import subprocess
 import unittest
 
-CALLS = {"plan", "plan_trusting_cache"}
+CALLS = {"plan", "plan_trusting_cache", "plan_verification", "plan_verification_with_cache"}
 
 # The sample instance stands for the type that the lookup fails with.
 ALLOWED = {"that the call returns", "a sample instance"}

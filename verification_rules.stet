@@ -1,0 +1,141 @@
+// What a plan to verify tiles promises. Only claims use these.
+
+part of verification
+
+pub spec fn can_verify(wanted: [Tile], size: Int, height: Int) -> Bool {
+  1 <= height <= 62 and size >= 0 and every tile in wanted { tile.has_hashes(1, size, height) }
+}
+
+// What's true of a plan, whatever the lookup says.
+pub spec fn Verification.answers(self, wanted: [Tile], size: Int, height: Int) -> Bool {
+  opaque
+
+  can_verify(wanted, size, height)
+    and @lists_whole(wanted, size, height)
+    and @has_sound_checks(size, height)
+    and @leaves_nothing_unchecked(size, height)
+    and (every one in @copies() { @needs_more(one.tile, 0, wanted, size, height) })
+    and @lists_no_tile_twice()
+    and @is_in_order()
+}
+
+pub spec fn Verification.copies(self) -> [TileCopy] { @fetch + @verified + @unverified }
+
+// The copies that count as verified once the checks pass.
+pub spec fn Verification.newly_verified(self) -> [TileCopy] { @fetch + @unverified }
+
+pub spec fn Verification.has_copy(self, tile: Tile, width: Int) -> Bool {
+  any one in @copies() { one.tile == tile and one.width >= width }
+}
+
+// Each wanted tile is listed, with all the hashes that it has at this size.
+pub spec fn Verification.lists_whole(self, wanted: [Tile], size: Int, height: Height) -> Bool {
+  opaque
+
+  every tile in wanted {
+    any one in @copies() {
+      one.tile == tile and one.width >= 1 and not tile.has_hashes(one.width + 1, size, height)
+    }
+  }
+}
+
+// Each check compares two hashes that are over the same entries, and reads them from listed copies.
+// One is the head's root, or is in a copy that was verified before or by an earlier check.
+pub spec fn Verification.has_sound_checks(self, size: Int, height: Height) -> Bool {
+  opaque
+
+  every at in 0..@checks.size { @is_sound_at(at, size, height) }
+}
+
+pub spec fn Verification.is_sound_at(self, at: Int, size: Int, height: Height) -> Bool {
+  require 0 <= at < @checks.size
+
+  match @checks[at] {
+    :root(hash) => hash.is_root(size, height)
+      and every part in hash.parts { @has_copy(part.tile, part.end()) }
+    :parent(tile, parent, position) => tile.hangs_from(parent, position, height)
+      and tile.has_same_entries(parent, position, height)
+      and (any one in @newly_verified() { one.tile == tile and one.width == 1 << height })
+      and ((any one in @verified { one.tile == parent and position < one.width })
+        or any one in @newly_verified() {
+          one.tile == parent
+            and position < one.width
+            and any i in 0..at { @checks[i].covers(one, height) }
+        })
+  }
+}
+
+// Each copy that isn't verified yet has its width at this size, and a check covers all of it.
+pub spec fn Verification.leaves_nothing_unchecked(self, size: Int, height: Height) -> Bool {
+  opaque
+
+  every one in @newly_verified() {
+    one.tile.has_width(one.width, size, height)
+      and any check in @checks { check.covers(one, height) }
+  }
+}
+
+// Every hash of the copy goes into the root that the check works out.
+pub spec fn Check.covers(self, one: TileCopy, height: Height) -> Bool {
+  match self {
+    :root(hash) => every position in 0..one.width { hash.takes_in(one.tile, position) }
+    :parent(tile, _, _) => tile == one.tile and one.width == 1 << height
+  }
+}
+
+// The first width hashes of the tile aren't enough, since it's wanted and has more, or a check
+// reads past them. The tile's own parent check doesn't count.
+pub spec fn Verification.needs_more(
+  self,
+  tile: Tile,
+  width: Int,
+  wanted: [Tile],
+  size: Int,
+  height: Height,
+) -> Bool {
+  (wanted.has(tile) and tile.has_hashes(width + 1, size, height))
+    or any check in @checks { check.reads_past(tile, width) }
+}
+
+pub spec fn Check.reads_past(self, tile: Tile, width: Int) -> Bool {
+  match self {
+    :root(hash) => any part in hash.parts { part.tile == tile and part.end() > width }
+    :parent(_, parent, position) => parent == tile and position >= width
+  }
+}
+
+pub spec fn Verification.lists_no_tile_twice(self) -> Bool {
+  every tile: Tile { @times_listed(tile) <= 1 }
+}
+
+pub spec fn Verification.times_listed(self, tile: Tile) -> Int {
+  @fetch.count(one => one.tile == tile)
+    + @verified.count(one => one.tile == tile)
+    + @unverified.count(one => one.tile == tile)
+}
+
+// Only the first check can be of the root. The rest, and each list, go from the top down.
+pub spec fn Verification.is_in_order(self) -> Bool {
+  goes_down(@fetch)
+    and goes_down(@verified)
+    and goes_down(@unverified)
+    and every j in 0..@checks.size {
+      every i in 0..j {
+        @checks[j] is :parent(tile, _, _) and @checks[i].comes_before(tile)
+      }
+    }
+}
+
+pub spec fn goes_down(copies: [TileCopy]) -> Bool {
+  every j in 0..copies.size {
+    every i in 0..j { comes_before(copies[i].tile, copies[j].tile) }
+  }
+}
+
+pub spec fn Check.comes_before(self, other: Tile) -> Bool {
+  if self is :parent(tile, _, _) { comes_before(tile, other) } else { true }
+}
+
+pub spec fn comes_before(a: Tile, b: Tile) -> Bool {
+  a.level > b.level or a.level == b.level and a.index < b.index
+}
