@@ -12,7 +12,7 @@ import ./plans { can_plan, make_plan }
 import ./requests
 import ./tiles
 import ./tree
-import ./verification { make_verification }
+import ./verification { can_verify, make_verification }
 
 pub type Check = verification.Check
 pub type Count = tree.Count
@@ -106,6 +106,28 @@ pub fn plan_verification<E>(
   held: readonly fn(Tile) -> Held fails E = nothing_held,
 ) -> Verification fails PlanError | E {
   claim if succeeds { result.answers(wanted, size, height) }
+  claim if succeeds { result.checks_only_what_it_must(wanted, size, height, held) }
+  claim if succeeds {
+    every one in result.verified { one.width == held(one.tile).verified }
+  }
+
+  claim if succeeds { result.unverified.is_empty() }
+
+  // There's no plan if the lookup fails for a needed tile, or gives it an impossible verified
+  // width.
+  claim if succeeds {
+    every one in result.copies() {
+      held(one.tile) returns answer and answer.verified <= 1 << height
+    }
+  }
+
+  claim if can_verify(wanted, size, height) and every tile: Tile {
+    if tile.has_hashes(1, size, height) {
+      held(tile) returns answer and answer.verified <= 1 << height
+    }
+  } {
+    succeeds
+  }
 
   make_verification(height, size, wanted, tile => Held { verified: held(tile).verified })
 }
@@ -119,6 +141,34 @@ pub fn plan_verification_with_cache<E>(
   held: readonly fn(Tile) -> Held fails E,
 ) -> Verification fails PlanError | E {
   claim if succeeds { result.answers(wanted, size, height) }
+  claim if succeeds { result.checks_only_what_it_must(wanted, size, height, held) }
+  claim if succeeds {
+    every one in result.verified { one.width == held(one.tile).verified }
+  }
+
+  claim if succeeds {
+    every one in result.unverified { one.width <= held(one.tile).unverified }
+  }
+
+  claim if succeeds {
+    every one in result.fetch { one.width > held(one.tile).unverified }
+  }
+
+  // There's no plan if the lookup fails for a needed tile, or gives it an impossible width, even
+  // that of a copy which wouldn't be used.
+  claim if succeeds {
+    every one in result.copies() {
+      held(one.tile) returns answer and answer.widest() <= 1 << height
+    }
+  }
+
+  claim if can_verify(wanted, size, height) and every tile: Tile {
+    if tile.has_hashes(1, size, height) {
+      held(tile) returns answer and answer.widest() <= 1 << height
+    }
+  } {
+    succeeds
+  }
 
   make_verification(height, size, wanted, held)
 }

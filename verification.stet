@@ -38,6 +38,32 @@ pub fn make_verification<E>(
   held: readonly fn(Tile) -> Held fails E,
 ) -> Verification fails PlanError | E {
   claim if succeeds { result.answers(wanted, size, height) }
+  claim if succeeds { result.checks_only_what_it_must(wanted, size, height, held) }
+  claim if succeeds {
+    every one in result.verified { one.width == held(one.tile).verified }
+  }
+
+  claim if succeeds {
+    every one in result.unverified { one.width <= held(one.tile).unverified }
+  }
+
+  claim if succeeds {
+    every one in result.fetch { one.width > held(one.tile).unverified }
+  }
+
+  claim if succeeds {
+    every one in result.copies() {
+      held(one.tile) returns answer and answer.widest() <= 1 << height
+    }
+  }
+
+  claim if can_verify(wanted, size, height) and every tile: Tile {
+    if tile.has_hashes(1, size, height) {
+      held(tile) returns answer and answer.widest() <= 1 << height
+    }
+  } {
+    succeeds
+  }
 
   tile_height = Height.of(height) else fail PlanError.bad_height(height)
   if size < 0 { fail PlanError.negative_size(size) }
@@ -53,15 +79,17 @@ pub fn make_verification<E>(
     }
 
     invariant has_reasons(needs, wanted, [], size, tile_height)
+    invariant has_answers(needs, tile_height, held)
 
     add_need(edit needs, tile, tile.width_at(size, tile_height), size, tile_height, held)
   }
+
+  spec before_root = needs
 
   // The root's parts take up every partial tile, and nothing else.
   var root: ProofHash? = none
   if needs.any((tile, need) => need.calls_for_check() and not tile.is_full(size, tile_height)) {
     hash = requests.locate_hash(Span { start: 0, end: size }, tile_height)
-    spec before_root = needs
     prove every part in hash.parts { part.tile.has_hashes(part.end(), size, tile_height) } by {
       tiles.location_exists(part, size, tile_height)
     }
@@ -70,6 +98,7 @@ pub fn make_verification<E>(
       invariant is_complete(needs, size, tile_height) and has_grown(before_root, needs)
       invariant every i in 0..at { has_need(needs, hash.parts[i].tile, hash.parts[i].end()) }
       invariant has_reasons(needs, wanted, hash.parts, size, tile_height)
+      invariant has_answers(needs, tile_height, held)
 
       spec before = needs
       add_need(edit needs, part.tile, part.position + part.count, size, tile_height, held)
@@ -83,6 +112,7 @@ pub fn make_verification<E>(
   proof lists_wanted(plan, needs, root, wanted, size, tile_height)
   proof checks_hold(plan, needs, root, size, tile_height)
   proof lists_only_needed(plan, needs, root, wanted, size, tile_height)
+  proof root_is_needed(plan, before_root, needs, root, wanted, size, tile_height)
   plan
 }
 
@@ -106,8 +136,19 @@ fn add_need<E>(
       and grew_only_for(first_tile, first_width, old needs, needs, size, height)
   }
 
+  // These only cover a lookup that computes its answer.
+  claim if succeeds and has_answers(old needs, height, held) { has_answers(needs, height, held) }
+  claim if starts_well and every tile: Tile {
+    if tile.has_hashes(1, size, height) {
+      held(tile) returns answer and answer.widest() <= 1 << height
+    }
+  } {
+    succeeds
+  }
+
   var tile = first_tile, width = first_width
   loop {
+    invariant if has_answers(old needs, height, held) { has_answers(needs, height, held) }
     invariant if starts_well {
       is_complete_but_for(tile, width, needs, size, height)
         and has_grown(old needs, needs)

@@ -14,9 +14,32 @@ pub spec fn Verification.answers(self, wanted: [Tile], size: Int, height: Int) -
     and @lists_whole(wanted, size, height)
     and @has_sound_checks(size, height)
     and @leaves_nothing_unchecked(size, height)
-    and (every one in @copies() { @needs_more(one.tile, 0, wanted, size, height) })
+    and (every one in @copies() { needs_more(one.tile, 0, wanted, @checks, size, height) })
     and @lists_no_tile_twice()
     and @is_in_order()
+}
+
+// A tile is only checked if its verified copy isn't enough. The root is only checked if that's so
+// of a partial tile even without the root check.
+pub spec fn Verification.checks_only_what_it_must<E>(
+  self,
+  wanted: [Tile],
+  size: Int,
+  height: Int,
+  held: fn(Tile) -> Held fails E,
+) -> Bool {
+  1 <= height <= 62
+    and (every one in @newly_verified() {
+      held(one.tile) returns answer
+        and needs_more(one.tile, answer.verified, wanted, @checks, size, height)
+    })
+    and if @checks.first() is some(:root(_)) {
+      any one in @newly_verified() {
+        one.width < 1 << height
+          and held(one.tile) returns answer
+          and needs_more(one.tile, answer.verified, wanted, @checks[1..], size, height)
+      }
+    }
 }
 
 pub spec fn Verification.copies(self) -> [TileCopy] { @fetch + @verified + @unverified }
@@ -83,18 +106,18 @@ pub spec fn Check.covers(self, one: TileCopy, height: Height) -> Bool {
   }
 }
 
-// The first width hashes of the tile aren't enough, since it's wanted and has more, or a check
-// reads past them. The tile's own parent check doesn't count.
-pub spec fn Verification.needs_more(
-  self,
+// The first width hashes of the tile aren't enough, since it's wanted and has more, or one of the
+// checks reads past them. The tile's own parent check doesn't count.
+pub spec fn needs_more(
   tile: Tile,
   width: Int,
   wanted: [Tile],
+  checks: [Check],
   size: Int,
   height: Height,
 ) -> Bool {
   (wanted.has(tile) and tile.has_hashes(width + 1, size, height))
-    or any check in @checks { check.reads_past(tile, width) }
+    or any check in checks { check.reads_past(tile, width) }
 }
 
 pub spec fn Check.reads_past(self, tile: Tile, width: Int) -> Bool {

@@ -88,6 +88,13 @@ spec fn has_reasons(
   }
 }
 
+// Each need has what the lookup says about its tile, and that's a possible answer.
+spec fn has_answers<E>(needs: Needs, height: Height, held: fn(Tile) -> Held fails E) -> Bool {
+  every tile, need in needs {
+    held(tile) returns answer and answer == need.held and answer.widest() <= 1 << height
+  }
+}
+
 // The plan has an entry for each need, and nothing else.
 spec fn Verification.follows(
   self,
@@ -255,5 +262,39 @@ proof fn lists_only_needed(
 ) {
   require plan.follows(needs, root, size, height), all_exist(needs, size, height)
   require has_reasons(needs, wanted, if root is some(hash) { hash.parts } else { [] }, size, height)
-  claim every one in plan.copies() { plan.needs_more(one.tile, 0, wanted, size, height) }
+  claim every one in plan.copies() { needs_more(one.tile, 0, wanted, plan.checks, size, height) }
+  claim every one in plan.newly_verified() {
+    needs.get(one.tile) is some(need)
+      and needs_more(one.tile, need.held.verified, wanted, plan.checks, size, height)
+  }
+}
+
+proof fn root_is_needed(
+  plan: Verification,
+  before: Needs,
+  needs: Needs,
+  root: ProofHash?,
+  wanted: [Tile],
+  size: Count,
+  height: Height,
+) {
+  require plan.follows(needs, root, size, height), all_exist(before, size, height)
+  require has_grown(before, needs), has_reasons(before, wanted, [], size, height)
+  require root is none
+    or any tile, need in before { need.calls_for_check() and not tile.is_full(size, height) }
+  claim if plan.checks.first() is some(:root(_)) {
+    any one in plan.newly_verified() {
+      one.width < 1 << height
+        and needs.get(one.tile) is some(need)
+        and needs_more(one.tile, need.held.verified, wanted, plan.checks[1..], size, height)
+    }
+  }
+
+  prove every tile, need in before {
+    if root is not none and need.calls_for_check() {
+      needs_more(tile, need.held.verified, wanted, plan.checks[1..], size, height)
+    }
+  } by {
+    prove every i in 1..plan.checks.size { plan.checks[1..][i - 1] == plan.checks[i] }
+  }
 }
