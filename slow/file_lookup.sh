@@ -1,6 +1,6 @@
 #!/bin/sh
 # Checks that a program whose lookup reads files can prove that its plans are right. A claim that
-# calls the lookup doesn't cover such a program, so these two mustn't rest on any that does.
+# calls the lookup doesn't cover such a program, so these mustn't rest on any that does.
 #
 # Run it in the package's folder. It takes about a minute.
 
@@ -14,7 +14,7 @@ stet new . tool empty
 stet add "$package" logs/tile_planner
 cat > src/main.stet <<'END'
 import io
-import logs/tile_planner { Held, Plan, Request, plan }
+import logs/tile_planner { Held, Plan, Request, Tile, Verification, plan, plan_verification }
 
 fn plan_from_disk(height: Int, request: Request) -> Plan {
   claim if succeeds { result.answers(request, height) }
@@ -23,7 +23,16 @@ fn plan_from_disk(height: Int, request: Request) -> Plan {
   plan(height, request, _ => Held { verified: io.read("tile").size / 32 })
 }
 
-fn main() { _ = plan_from_disk(8, :inclusion(entry: 0, size: 7)) }
+fn verification_from_disk(height: Int, size: Int, wanted: [Tile]) -> Verification {
+  claim if succeeds { result.answers(wanted, size, height) }
+
+  plan_verification(height, size, wanted, _ => Held { verified: io.read("tile").size / 32 })
+}
+
+fn main() {
+  _ = plan_from_disk(8, :inclusion(entry: 0, size: 7))
+  _ = verification_from_disk(8, 7, [Tile { level: 0, index: 0 }])
+}
 END
 
 stet needs --fix
