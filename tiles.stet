@@ -162,7 +162,4 @@ pub proof fn parent_is_above(tile: Tile, parent: Tile, position: Int, size: Int,
   require tile.has_hashes(1 << height, size, height), tile.hangs_from(parent, position, height)
   claim tile.has_same_entries(parent, position, height)
   claim parent.has_hashes(position + 1, size, height)
-
-  shift_of_sum(height, tile.level * height)
-  prove (parent.index << height) + position == tile.index
 }

@@ -90,15 +90,15 @@ pub fn make_verification<E>(
   var root: ProofHash? = none
   if needs.any((tile, need) => need.calls_for_check() and not tile.is_full(size, tile_height)) {
     hash = requests.locate_hash(Span { start: 0, end: size }, tile_height)
-    prove every part in hash.parts { part.tile.has_hashes(part.end(), size, tile_height) } by {
-      tiles.location_exists(part, size, tile_height)
-    }
+    prove every part in hash.parts { part.tile.has_hashes(part.end(), size, tile_height) }
 
     for at, part in hash.parts {
       invariant is_complete(needs, size, tile_height) and has_grown(before_root, needs)
       invariant every i in 0..at { has_need(needs, hash.parts[i].tile, hash.parts[i].end()) }
-      invariant has_reasons(needs, wanted, hash.parts, size, tile_height)
       invariant has_answers(needs, tile_height, held)
+
+      // From here on, the root check is a reason to need a tile too.
+      invariant has_reasons(needs, wanted, hash.parts, size, tile_height)
 
       spec before = needs
       add_need(edit needs, part.tile, part.position + part.count, size, tile_height, held)
@@ -183,16 +183,11 @@ fn list_needs(needs: Needs, root: ProofHash?, size: Count, height: Height) -> Ve
 
   var entries = needs.entry_list()
   entries.sort_by(entry => (-entry.key.level, entry.key.index))
-  prove every j in 0..entries.size {
-    every i in 0..j { comes_before(entries[i].key, entries[j].key) }
-  }
 
   prove every entry in entries { needs.get(entry.key) == entry.value }
-  prove every tile, _ in needs {
-    any entry in entries { entry.key == tile }
-  }
 
   for at, entry in entries {
+    // The plan has nothing but needs, and has each of those so far.
     invariant plan.comes_from(needs, root, size, height)
     invariant every i in 0..at { plan.meets(entries[i].key, entries[i].value, size, height) }
     invariant plan.is_in_order() and plan.lists_no_tile_twice()

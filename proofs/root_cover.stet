@@ -25,7 +25,6 @@ proof fn root_covers_hash(
   claim root.takes_in(tile, position)
 
   entry = tile.entry_at(position, height)
-  prove 0 <= entry < size
   at = part_over(root, entry, 0, height)
   little_is_left(root, at, height)
   part_has_hash(root.parts[at], tile, width, position, size, height)
@@ -68,12 +67,7 @@ proof fn part_has_hash(
 
   row = tile.level * height
   column = (tile.index << height) + position
-  shift_twice(tile.index, height, row)
   shift_twice(tile.index + 1, height, row)
-  prove size < ((tile.index << height) + width + 1) << row
-  prove size < ((tile.index + 1) << height) << row
-  prove (column + 1) << row <= size
-  if part.node.level < row { ends_below_next(part.node, column, row, size) }
   if part.node.level >= row + height { spans_block(part.node, tile.index, row + height) }
   prove part.tile.level == tile.level
 
@@ -83,29 +77,17 @@ proof fn part_has_hash(
   unshift(column, first + part.end(), row)
 }
 
-// If the part that begins a block of 2^level entries is smaller than that, the tree ends inside it.
-proof fn ends_below_next(node: Node, index: Int, level: Int, size: Int) {
-  require node.level < level, node.start() <= index << level < node.end()
-  require size - node.end() < 1 << node.level
-  claim size < (index + 1) << level
-}
-
 // A node that reaches into a block of its own size or smaller reaches to that block's end.
 proof fn spans_block(node: Node, index: Int, level: Int) {
   require 0 <= level <= node.level, index << level < node.end()
   claim (index + 1) << level <= node.end()
 
-  blocks = (node.index + 1) << (node.level - level)
   shift_twice(node.index + 1, node.level - level, level)
-  unshift(index, blocks, level)
-  unshift(blocks, index + 1, level)
 }
 
 proof fn shift_twice(n: Int, first: Int, second: Int) {
   require first >= 0, second >= 0
   claim (n << first) << second == n << (first + second)
-
-  shift_of_sum(first, second)
 }
 
 proof fn unshift(a: Int, b: Int, count: Int) {

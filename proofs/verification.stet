@@ -186,12 +186,6 @@ proof fn keeps_reasons(
     has_grown(before, after)
   require grew_only_for(parts[at].tile, parts[at].end(), before, after, size, height)
   claim has_reasons(after, wanted, parts, size, height)
-
-  prove every tile, need in before {
-    if is_for_child(before, tile, need.width, size, height) {
-      is_for_child(after, tile, need.width, size, height)
-    }
-  }
 }
 
 proof fn lists_wanted(
@@ -237,16 +231,6 @@ proof fn checks_hold(
         if one.tile == parent {
           any i in 0..at { plan.checks[i].covers(one, height) }
         }
-      } by {
-        if parent.is_full(size, height) {
-          prove every i in 0..plan.checks.size {
-            if plan.checks[i] is :parent(other, _, _) and other == parent {
-              i < at and plan.checks[i].covers(one, height)
-            }
-          }
-        } else {
-          prove 0 < at and plan.checks[0].covers(one, height)
-        }
       }
     }
   }
@@ -288,13 +272,5 @@ proof fn root_is_needed(
         and needs.get(one.tile) is some(need)
         and needs_more(one.tile, need.held.verified, wanted, plan.checks[1..], size, height)
     }
-  }
-
-  prove every tile, need in before {
-    if root is not none and need.calls_for_check() {
-      needs_more(tile, need.held.verified, wanted, plan.checks[1..], size, height)
-    }
-  } by {
-    prove every i in 1..plan.checks.size { plan.checks[1..][i - 1] == plan.checks[i] }
   }
 }
