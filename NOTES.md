@@ -33,4 +33,5 @@ Of both:
 - A held copy from a smaller or a larger tree counts if it has all the hashes that are needed from that tile. Otherwise the tile is fetched, and all of them are read from the new copy.
 - To verify tiles, a wanted tile is needed whole, and the tile above a checked one is needed up to that one's hash. The root check needs every partial tile whole, and is only made if one of them has to be checked.
 - An unverified copy can only be checked in place of a fetched one if it has the tile's whole width at that size, even if less of it is needed.
+- If the lookup goes wrong for several tiles of a plan to verify tiles, the refusal names the first that was asked about, which can depend on the order of the wanted tiles.
 - `plan` and `plan_verification` ignore the unverified width altogether, even an impossible one. They still fail if the lookup does, so a lookup for them shouldn't read the cache.

@@ -1,5 +1,5 @@
 # tile_planner
-Works out which tiles of an append-only log's hash tree a client has to fetch to build an inclusion or consistency proof, and where in them each hash sits. It does no hashing and no I/O. The tree and its proofs are those of RFC 6962, and the tiles are those of Go's checksum database and C2SP's tlog-tiles.
+Works out which tiles of an append-only log's hash tree a client has to fetch to build an inclusion or consistency proof, and where in them each hash sits. It also plans how to verify tiles against a signed tree head. It does no hashing and no I/O. The tree and its proofs are those of RFC 6962, and the tiles are those of Go's checksum database and C2SP's tlog-tiles.
 
 ## Using it
 Add this folder to your project with `stet add FOLDER logs/tile_planner`. It needs no grants.
@@ -25,7 +25,7 @@ That prints:
     level 1, tile 1, width 17
     level 0, tile 273, width 112
 
-The program in demo/ goes on to read the proof out of the tiles and check it against the log's root. It's a project of its own, so run `stet add .. logs/tile_planner` there, and then `stet run`.
+The program in demo/ goes on to verify those tiles, read the proof out of them, use them again for another proof, and reject a tampered tile. It's a project of its own, so run `stet add .. logs/tile_planner` there, and then `stet run`.
 
 | Call | What counts as held |
 |-|-|
@@ -49,8 +49,60 @@ A tile stores only its lowest row of hashes, so a part is the root of the `count
 
 Checking the proof is up to you. One that checks out doesn't make its tiles verified, since it may not use all their hashes. And an empty proof doesn't mean that there's nothing to check: two trees of equal size are only consistent if their roots are equal.
 
+## Verifying tiles
+To make tiles count as verified, give the size of a tree head whose signature you've checked, and the tiles that you want:
+
+    import logs/tile_planner { Tile, plan_verification }
+
+    fn name(tile: Tile) -> Text { "{tile.level}/{tile.index}" }
+
+    fn main() {
+      found = plan_verification(8, 70_000, [Tile { level: 0, index: 3 }])
+
+      for one in found.fetch { Console.print("fetch {name(one.tile)}, width {one.width}") }
+      for check in found.checks {
+        Console.print(match check {
+          :root(hash) => "check the root, in {hash.parts.size} parts, against the head"
+          :parent(tile, parent, position) => "check {name(tile)} against hash {position} of {name(parent)}"
+        })
+      }
+    }
+
+It prints:
+
+    fetch 2/0, width 1
+    fetch 1/0, width 256
+    fetch 1/1, width 17
+    fetch 0/3, width 256
+    fetch 0/273, width 112
+    check the root, in 6 parts, against the head
+    check 1/0 against hash 0 of 2/0
+    check 0/3 against hash 3 of 1/0
+
+**Verified tiles are taken to belong to this head's tree, so you must still check that your heads are consistent.** A tile that's checked against one that you verified under another head may never be compared with this head at all.
+
+| Call | Where a tile comes from if no verified copy is enough |
+|-|-|
+| `plan_verification(height, size, wanted)` | It's fetched, and nothing is held |
+| `plan_verification(height, size, wanted, held)` | It's fetched |
+| `plan_verification_with_cache(height, size, wanted, held)` | The unverified copy, if that's at least the tile's width at this size, or else it's fetched. The copy is checked like a fetched one, so this call isn't `restricted` |
+
+Both calls fail with a `PlanError` for a bad height, then for a negative size, and then for the first wanted tile that doesn't exist at that size. The lookup can stop them as it stops a proof's plan, and only the call that uses the cache looks at the unverified width. Otherwise they return a `Verification`, whose lists go from the highest level down, and by rising index within a level:
+
+| Field | What it has |
+|-|-|
+| `fetch`, `unverified` | The tiles to fetch or to read from the cache, and then check, each with its width at the head's size |
+| `verified` | The verified tiles that are wanted or that the checks read, each with the width that your lookup gave |
+| `checks` | First `:root(hash)`, if a partial tile has to be checked: the hash, which has parts as a proof's does, must equal the head's root. Then `:parent(tile, parent, position)` for each full tile to check: the root of its hashes must equal that hash of its parent |
+
+Read each tile only from the copy that's listed. If every check passes, the tiles in `fetch` and `unverified` are verified up to their listed widths, and no further, so cut a wider copy down before you keep it. If one fails, keep none of them. `fetch_and_verify` in demo/src/main.stet does this for fetched tiles.
+
+100,000 wanted tiles take about 0.2 seconds at height 8. At height 1, where they can need 4.7 million tiles, they take about 2 seconds and 830 MB.
+
 ## What's proved
-These hold for every height and request, and for any lookup that only computes its answer, or fails, from the tile and the data that it's given.
+These hold for all arguments, and for any lookup that only computes its answer, or fails, from the tile and the data that it's given. The planner's own code can't panic or loop forever.
+
+Of a proof's plan:
 - The plan has exactly the hashes that RFC 6962 defines for the proof, in its order.
 - Each part is in the tile that integer division gives, and the hashes at its position are over exactly its entries. A hash's parts make up exactly that hash's entries.
 - Every part lies in a tile that's fetched or held, within that copy's width.
@@ -61,23 +113,36 @@ These hold for every height and request, and for any lookup that only computes i
 - Consistency between equal sizes needs no tiles.
 - There's no plan for a bad height or request, or if the lookup fails for a needed tile or gives it an impossible width. For `plan_trusting_cache`, that includes the width of a copy that it wouldn't use.
 - A good height and request always get a plan, if the lookup gives a possible answer for every needed tile.
-- The planner's own code can't panic or loop forever.
+
+Of a plan to verify tiles:
+- Every wanted tile is listed whole. Every listed tile is wanted or read by a check, and none is listed twice.
+- Every fetched or unverified tile is listed at exactly its width at that size, and each of those hashes goes into the root that some check works out.
+- The two sides of a check are over exactly the same entries. It compares with the head, a verified copy, or a tile that an earlier check covered, and reads only listed tiles, within their widths.
+- A tile is checked only if its verified copy lacks a hash that's wanted, or that the root check or another tile's check reads. There's a root check only if that's so of some partial tile even without it.
+- `plan_verification` lists no unverified tile. `plan_verification_with_cache` reads a tile that it checks from the cache exactly if that copy is wide enough. A verified tile has the lookup's width.
+- The root check comes first, and the parent checks and the lists are in the order given above.
+- There's no plan for a bad height, a negative size or a wanted tile that doesn't exist, or if the lookup fails for a listed tile or gives it an impossible width that the call looks at.
+- Good arguments always get a plan, if the lookup gives a possible answer for every tile of the tree.
 
 ## Where the proofs stop
 - They don't cover a lookup that reads files or logs (but see the last point), nor a panic or an endless loop in your lookup.
 - The prover lets one sample type stand for whatever your lookup fails with. The planner only passes that failure on.
 - RFC 6962 here means rfc6962.stet, which is a transcription of its definitions. The proofs say nothing of hashing, or of whether what you call verified really is.
-- Adding the package doesn't prove its claims again for your program. To have that done, put a claim on your own function that calls it. `claim if succeeds { result.answers(request, height) }` can be proved even if your lookup reads files. It covers the hashes, their places and the lists of tiles, but not which list a tile is in, or a held copy's real width.
+- Adding the package doesn't prove its claims again for your program. To have that done, put a claim on your own function that calls it. `claim if succeeds { result.answers(request, height) }` can be proved even if your lookup reads files. It covers the hashes, their places and the lists of tiles, but not which list a tile is in, or a held copy's real width. So can `result.answers(wanted, size, height)` of a plan to verify tiles, which covers the first three points about those, and the order.
 
 ## What's only tested
 - The RFC's own examples come out right, and proofs that are built from a plan's tiles pass the verification algorithms of RFC 9162, in trees of up to about 100 entries.
+- True tiles pass every check, and changing any listed hash of a fetched or unverified tile fails one, in trees of up to about 100 entries.
+- Plans to verify tiles match a slow model of the rules, in trees of any size, whatever the order and repeats of the wanted tiles.
 - The lookup is called once for each needed tile, and for no other. A plan follows the answers of a lookup that uses a port, even if those change from call to call.
-- Each refusal has the right case, numbers and message, and a lookup's own failure is the one that reaches the caller.
+- Each refusal has the right case, numbers and message, the refusals come in the right order, and a lookup's own failure is the one that reaches the caller.
 
 test/users.py adds the package to a new project, and tests these there:
-- It adds with no warning of an unproved guard and needs no grants, the example above prints what's shown, and the demo passes its test.
-- `plan_trusting_cache` is listed as an opt-out, a program can ban it, and a restricted folder needs a grant to call it. The function behind it can't be called directly.
+- It adds with no warning of an unproved guard and needs no grants, the examples above print what's shown, and the demo passes its test.
+- `plan_trusting_cache` is listed as an opt-out, a program can ban it, and a restricted folder needs a grant to call it. The function behind it can't be called directly. A program that bans it can still call `plan_verification_with_cache`.
 - A lookup that reads a file works, and one that writes a file or changes a variable doesn't compile.
-- A program that says `must not panic` and `must terminate` can make both calls.
+- A program that says `must not panic` and `must terminate` can make all four calls.
 
-`stet prove --thorough` and `stet test --thorough --scripts` check all of this. The scripts need Python 3.11 or later. slow/file_lookup.sh, which those don't run, proves the claim above in a program whose lookup reads files.
+test/mirror.sh plans 100,000 tiles at heights 1 and 8 in a built program, under a time limit.
+
+`stet prove --thorough` and `stet test --thorough --scripts` check all of this. The scripts need Python 3.11 or later. slow/file_lookup.sh, which those don't run, proves the two claims above in a program whose lookup reads files.
