@@ -20,10 +20,12 @@ Of a plan to verify tiles:
 
 Of both:
 
-10. I'm never told to fetch a tile that the log can't have published at that size.
+10. I'm never told to download a tile at a width that the log can't have published by the latest size, or by the size that I asked about if I gave no other.
 11. An unverified tile is never listed, unless I make a call that says so. Only `plan_trusting_cache` has me use one unchecked.
 12. I get no plan if my lookup fails for a needed tile, or gives an impossible width for a copy that my call counts.
 13. My lookup can't change anything. It's called once for each needed tile, and for no other.
+14. I'm never told to download a partial tile that's full at the latest size that I gave.
+15. The latest size only changes the widths to download. A tile to fetch is still listed at its width at the size that I asked about, since the checks cover no more of it (rule 6).
 
 ## Other rules
 - Consistency from size 0 needs no hashes and no tiles, since the empty tree is a prefix of every tree.
@@ -35,3 +37,5 @@ Of both:
 - An unverified copy can only be checked in place of a fetched one if it has the tile's whole width at that size, even if less of it is needed.
 - If the lookup goes wrong for several tiles of a plan to verify tiles, the refusal names the first that was asked about, which can depend on the order of the wanted tiles.
 - `plan` and `plan_verification` ignore the unverified width altogether, even an impossible one. They still fail if the lookup does, so a lookup for them shouldn't read the cache.
+- A tile to fetch that's still partial at the latest size is downloaded at its width at the size that I asked about, even if it has grown since.
+- A latest size below the size that I asked about is refused even if no tile is needed. That comes after the other refusals of arguments, and before the lookup is called.
