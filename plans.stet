@@ -19,11 +19,20 @@ pub data Plan {
   fetch: List<TileCopy> = [],
   verified: List<TileCopy> = [],
   unverified: List<TileCopy> = [],
+  // The partial tiles in fetch that the log has filled, at full width.
+  filled: List<TileCopy> = [],
 }
 
+// Returns the width at which to ask the log for one of the tiles in fetch.
+pub fn Plan.download_width(self, one: TileCopy) -> Count { width_to_download(one, @filled) }
+
 // Counts every copy that the lookup reports as held, whether or not it's verified.
-pub fn make_plan<E>(height: Int, request: Request, held: readonly fn(Tile) -> Held fails E) -> Plan
-    fails PlanError | E {
+pub fn make_plan<E>(
+  height: Int,
+  request: Request,
+  held: readonly fn(Tile) -> Held fails E,
+  latest_size: Int?,
+) -> Plan fails PlanError | E {
   claim if succeeds { result.answers(request, height) }
   claim if succeeds { result.uses_best_copies(held) }
   claim if succeeds {
@@ -33,7 +42,7 @@ pub fn make_plan<E>(height: Int, request: Request, held: readonly fn(Tile) -> He
   }
 
   claim if succeeds and request.has_equal_sizes() { result.copies().is_empty() }
-  claim if can_plan(height, request) and every tile: Tile {
+  claim if can_plan(height, request, latest_size) and every tile: Tile {
     if request.needs(tile, height) { held(tile) returns answer and answer.widest() <= 1 << height }
   } {
     succeeds
@@ -42,6 +51,7 @@ pub fn make_plan<E>(height: Int, request: Request, held: readonly fn(Tile) -> He
   tile_height = Height.of(height) else fail PlanError.bad_height(height)
   size = request.size()
   proof = requests.locate_proof(request, tile_height)
+  latest = checked_latest_size(size, latest_size)
   needs = tiles.needed_widths(proof.flat_map(hash => hash.parts))
   prove every part in parts_of(proof) {
     part.tile.has_hashes(1, size, tile_height)
@@ -50,7 +60,9 @@ pub fn make_plan<E>(height: Int, request: Request, held: readonly fn(Tile) -> He
     tiles.location_exists(part, size, tile_height)
   }
 
-  choose_copies(proof, needs, size, tile_height, held)
+  var plan = choose_copies(proof, needs, size, tile_height, held)
+  plan.filled = filled_tiles(plan.fetch, latest, tile_height)
+  plan
 }
 
 fn choose_copies<E>(
@@ -155,9 +167,33 @@ pub fn look_up<E>(tile: Tile, height: Height, held: readonly fn(Tile) -> Held fa
   answer
 }
 
-pub spec fn can_plan(height: Int, request: Request) -> Bool {
-  1 <= height <= 62 and request.is_valid()
+// Returns the latest size that the log is known to have reached, which is the requested size if the
+// caller gave no other.
+pub fn checked_latest_size(size: Int, latest_size: Int?) -> Int fails PlanError {
+  latest = latest_size else size
+  if latest < size { fail :bad_sizes(old_size: size, new_size: latest) }
+  latest
 }
+
+// Returns the full tiles to download in place of partial ones that the log may have deleted.
+// There's at most one for each level.
+pub fn filled_tiles(fetch: [TileCopy], latest: Int, height: Height) -> List<TileCopy> {
+  width = tiles.full_width(height)
+  fetch
+    .filter(one => one.width < width and one.tile.is_full(latest, height))
+    .map(one => TileCopy { tile: one.tile, width })
+}
+
+pub fn width_to_download(one: TileCopy, filled: [TileCopy]) -> Count {
+  filled.first_where(full => full.tile == one.tile)?.width else one.width
+}
+
+pub spec fn can_plan(height: Int, request: Request, latest_size: Int?) -> Bool {
+  1 <= height <= 62 and request.is_valid() and has_reached(request.size(), latest_size)
+}
+
+// There's no latest size, or it's at least this one.
+pub spec fn has_reached(size: Int, latest_size: Int?) -> Bool { (latest_size else size) >= size }
 
 pub spec fn Held.widest(self) -> Int { max(@verified, @unverified) }
 

@@ -31,11 +31,13 @@ pub type TileCopy = plans.TileCopy
 pub type Verification = verification.Verification
 
 // Plans a proof, and counts only verified tiles as held. The lookup is called once for each tile
-// that the proof needs.
+// that the proof needs. The latest size that the log is known to have reached only changes the
+// widths to download.
 pub fn plan<E>(
   height: Int,
   request: Request,
   held: readonly fn(Tile) -> Held fails E = nothing_held,
+  latest_size: Int? = none,
 ) -> Plan fails PlanError | E {
   claim if succeeds { result.answers(request, height) }
 
@@ -58,13 +60,13 @@ pub fn plan<E>(
   }
 
   claim if succeeds and request.has_equal_sizes() { result.copies().is_empty() }
-  claim if can_plan(height, request) and every tile: Tile {
+  claim if can_plan(height, request, latest_size) and every tile: Tile {
     if request.needs(tile, height) { held(tile) returns answer and answer.verified <= 1 << height }
   } {
     succeeds
   }
 
-  make_plan(height, request, tile => Held { verified: held(tile).verified })
+  make_plan(height, request, tile => Held { verified: held(tile).verified }, latest_size)
 }
 
 // Plans a proof as plan does, but uses an unverified copy of a tile if no verified one is enough.
@@ -72,6 +74,7 @@ pub restricted fn plan_trusting_cache<E>(
   height: Int,
   request: Request,
   held: readonly fn(Tile) -> Held fails E,
+  latest_size: Int? = none,
 ) -> Plan fails PlanError | E {
   weakens "Whoever can write to the cache chooses the hashes that a proof is built from."
 
@@ -87,13 +90,13 @@ pub restricted fn plan_trusting_cache<E>(
   }
 
   claim if succeeds and request.has_equal_sizes() { result.copies().is_empty() }
-  claim if can_plan(height, request) and every tile: Tile {
+  claim if can_plan(height, request, latest_size) and every tile: Tile {
     if request.needs(tile, height) { held(tile) returns answer and answer.widest() <= 1 << height }
   } {
     succeeds
   }
 
-  make_plan(height, request, held)
+  make_plan(height, request, held, latest_size)
 }
 
 // Plans how to verify the wanted tiles against the head of a tree of this size. The lookup is

@@ -7,16 +7,26 @@ fn copy_of(level: Level, index: Count, width: Count) -> TileCopy {
 fn held_in(store: Map<Tile, Held>, wanted: Tile) -> Held { store.get(wanted) else Held {} }
 
 // Makes either of the two calls, so that a test which uses this runs once for each.
-fn either_plan<E>(height: Int, request: Request, held: readonly fn(Tile) -> Held fails E) -> Plan {
+fn either_plan<E>(
+  height: Int,
+  request: Request,
+  held: readonly fn(Tile) -> Held fails E,
+  latest_size: Int? = none,
+) -> Plan {
   if each(false, true) {
-    plan_trusting_cache(height, request, held)
+    plan_trusting_cache(height, request, held, latest_size)
   } else {
-    plan(height, request, held)
+    plan(height, request, held, latest_size)
   }
 }
 
-fn refusal(height: Int, request: Request, held: readonly fn(Tile) -> Held) -> PlanError? {
-  _ = either_plan(height, request, held) catch e { return e }
+fn refusal(
+  height: Int,
+  request: Request,
+  held: readonly fn(Tile) -> Held,
+  latest_size: Int? = none,
+) -> PlanError? {
+  _ = either_plan(height, request, held, latest_size) catch e { return e }
   none
 }
 
@@ -207,4 +217,79 @@ test "a refusal says what was wrong" {
   expect "{PlanError.no_such_entry(9, 7)}" == "a tree of size 7 has no entry 9"
   expect "{PlanError.bad_sizes(9, 7)}" == "a tree can't grow from size 9 to 7"
   expect "{PlanError.bad_held_width(tile(1, 3), 300)}" == "tile 3 of level 1 can't hold 300 hashes"
+}
+
+// Returns what to download, as in "1/0:256" for the tile of level 1 and index 0 at width 256.
+fn downloads(found: Plan) -> Text {
+  found.fetch.map(one => "{one.tile.level}/{one.tile.index}:{found.download_width(one)}").join(" ")
+}
+
+// Does that for a client that holds nothing, and expects the latest size to change nothing else.
+fn downloads_for(height: Int, request: Request, latest_size: Int?) -> Text {
+  found = either_plan(height, request, nothing_held, latest_size)
+  expect Plan { ..found, filled: [] } == plan(height, request)
+  downloads(found)
+}
+
+fn never_asked(_tile: Tile) -> Held { panic("the lookup was asked") }
+
+test "a tile that's still partial at the latest size is downloaded as it is without one" {
+  request = Request.inclusion(entry: 1000, size: 70_000)
+  expect downloads_for(8, request, none) == "0/3:256 1/0:256 1/1:17 0/273:112"
+  expect either_plan(8, request, nothing_held, each(70_000, 70_143)) == plan(8, request)
+}
+
+test "an inclusion proof's tiles are downloaded whole once the log has filled them" {
+  request = Request.inclusion(entry: 1000, size: 70_000)
+  expect downloads_for(8, request, each(70_144, 131_071)) == "0/3:256 1/0:256 1/1:17 0/273:256"
+  expect downloads_for(8, request, 131_072) == "0/3:256 1/0:256 1/1:256 0/273:256"
+}
+
+test "a consistency proof's tiles are downloaded whole once the log has filled them" {
+  expect downloads_for(2, :consistency(5, 27), 28) == "0/1:4 1/0:4 1/1:2 0/6:4"
+  expect downloads_for(2, :consistency(5, 27), 32) == "0/1:4 1/0:4 1/1:4 0/6:4"
+}
+
+test "a verified partial copy that's enough still counts once the log has filled its tile" {
+  store = Map.of_pairs([(tile(0, 6), Held { verified: 3 }), (tile(1, 1), Held { verified: 1 })])
+  found = either_plan(2, :consistency(5, 27), wanted => held_in(store, wanted), latest_size: 32)
+  expect downloads(found) == "0/1:4 1/0:4 1/1:4"
+  expect found.verified == [copy_of(0, 6, 3)] and found.unverified.is_empty()
+  expect found.proof == plan(2, :consistency(5, 27)).proof
+}
+
+test "so does an unverified one, but only if the cache is trusted" {
+  request = Request.consistency(5, 27)
+  store = Map.of_pairs([(tile(0, 6), Held { unverified: 3 }), (tile(1, 1), Held { unverified: 1 })])
+  found = plan_trusting_cache(2, request, wanted => held_in(store, wanted), latest_size: 32)
+  expect downloads(found) == "0/1:4 1/0:4 1/1:4"
+  expect found.unverified == [copy_of(0, 6, 3)] and found.verified.is_empty()
+  expect found.proof == plan(2, request).proof
+
+  expect plan(2, request, wanted => held_in(store, wanted), latest_size: 32)
+    == plan(2, request, latest_size: 32)
+}
+
+test "the tallest tile is only downloaded whole once it has 2^62 hashes" {
+  request = Request.inclusion(entry: 0, size: 3)
+  expect downloads_for(62, request, (1 << 62) - 1) == "0/0:3"
+  expect downloads_for(62, request, each(1 << 62, Int.max_value())) == "0/0:{1 << 62}"
+}
+
+test "equal sizes need no tiles, however far the log has grown" {
+  expect either_plan(2, :consistency(27, 27), never_asked, latest_size: 64) == Plan { proof: [] }
+  expect either_plan(2, :consistency(0, 0), never_asked, latest_size: 0) == Plan { proof: [] }
+}
+
+test "a latest size below the requested one is refused, even if no tile is needed" {
+  request = each(Request.inclusion(0, 27), Request.consistency(5, 27), Request.consistency(27, 27))
+  latest_size = each(26, 0, Int.min_value())
+  expect refusal(2, request, never_asked, latest_size) == :bad_sizes(27, latest_size)
+  expect refusal(2, :consistency(0, 0), never_asked, latest_size: -1) == :bad_sizes(0, -1)
+}
+
+test "a bad height or request is refused before a bad latest size" {
+  expect refusal(0, :inclusion(0, 27), never_asked, latest_size: 26) == :bad_height(0)
+  expect refusal(2, :inclusion(27, 27), never_asked, latest_size: 26) == :no_such_entry(27, 27)
+  expect refusal(2, :consistency(28, 27), never_asked, latest_size: 26) == :bad_sizes(28, 27)
 }

@@ -188,7 +188,7 @@ class UserProject(unittest.TestCase):
             import logs/tile_planner/plans
 
             fn main() {
-              _ = plans.make_plan(8, :consistency(3, 7), _ => plans.Held { unverified: 7 })
+              _ = plans.make_plan(8, :consistency(3, 7), _ => plans.Held { unverified: 7 }, none)
             }
         """)
         self.is_refused("not-listed")
