@@ -8,7 +8,7 @@ must not panic
 must terminate
 
 import ./errors
-import ./plans { can_plan, make_plan }
+import ./plans { can_plan, has_reached, make_plan }
 import ./requests
 import ./tiles
 import ./tree
@@ -101,12 +101,13 @@ pub restricted fn plan_trusting_cache<E>(
 
 // Plans how to verify the wanted tiles against the head of a tree of this size. The lookup is
 // called once for each tile that's needed, and the tiles that it calls verified are taken to belong
-// to that tree.
+// to that tree. The latest size only changes the widths to download, and not what's checked.
 pub fn plan_verification<E>(
   height: Int,
   size: Int,
   wanted: [Tile],
   held: readonly fn(Tile) -> Held fails E = nothing_held,
+  latest_size: Int? = none,
 ) -> Verification fails PlanError | E {
   claim if succeeds { result.answers(wanted, size, height) }
   claim if succeeds { result.checks_only_what_it_must(wanted, size, height, held) }
@@ -124,15 +125,23 @@ pub fn plan_verification<E>(
     }
   }
 
-  claim if can_verify(wanted, size, height) and every tile: Tile {
-    if tile.has_hashes(1, size, height) {
-      held(tile) returns answer and answer.verified <= 1 << height
-    }
-  } {
+  claim if can_verify(wanted, size, height)
+      and has_reached(size, latest_size)
+      and every tile: Tile {
+        if tile.has_hashes(1, size, height) {
+          held(tile) returns answer and answer.verified <= 1 << height
+        }
+      } {
     succeeds
   }
 
-  make_verification(height, size, wanted, tile => Held { verified: held(tile).verified })
+  make_verification(
+    height,
+    size,
+    wanted,
+    tile => Held { verified: held(tile).verified },
+    latest_size,
+  )
 }
 
 // Plans as plan_verification does, but lists an unverified copy in place of a tile to fetch, if
@@ -142,6 +151,7 @@ pub fn plan_verification_with_cache<E>(
   size: Int,
   wanted: [Tile],
   held: readonly fn(Tile) -> Held fails E,
+  latest_size: Int? = none,
 ) -> Verification fails PlanError | E {
   claim if succeeds { result.answers(wanted, size, height) }
   claim if succeeds { result.checks_only_what_it_must(wanted, size, height, held) }
@@ -165,15 +175,17 @@ pub fn plan_verification_with_cache<E>(
     }
   }
 
-  claim if can_verify(wanted, size, height) and every tile: Tile {
-    if tile.has_hashes(1, size, height) {
-      held(tile) returns answer and answer.widest() <= 1 << height
-    }
-  } {
+  claim if can_verify(wanted, size, height)
+      and has_reached(size, latest_size)
+      and every tile: Tile {
+        if tile.has_hashes(1, size, height) {
+          held(tile) returns answer and answer.widest() <= 1 << height
+        }
+      } {
     succeeds
   }
 
-  make_verification(height, size, wanted, held)
+  make_verification(height, size, wanted, held, latest_size)
 }
 
 // The lookup of a client that has no tiles.

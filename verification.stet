@@ -3,7 +3,7 @@
 part verification_rules, proofs/verification
 
 import ./errors { PlanError }
-import ./plans { Held, TileCopy, look_up }
+import ./plans { Held, TileCopy, checked_latest_size, filled_tiles, look_up, width_to_download }
 import ./proofs/root_cover
 import ./requests { ProofHash }
 import ./tiles { Height, Location, Tile }
@@ -22,7 +22,13 @@ pub data Verification {
   fetch: List<TileCopy> = [],
   verified: List<TileCopy> = [],
   unverified: List<TileCopy> = [],
+  // The partial tiles in fetch that the log has filled, at full width.
+  filled: List<TileCopy> = [],
 }
+
+// Returns the width at which to ask the log for one of the tiles in fetch. The checks only cover
+// its listed width, so cut a wider download down to that before keeping it as verified.
+pub fn Verification.download_width(self, one: TileCopy) -> Count { width_to_download(one, @filled) }
 
 // How many of a tile's hashes are needed so far, and what the lookup said about it.
 type Need { width: Count, held: Held }
@@ -36,6 +42,7 @@ pub fn make_verification<E>(
   size: Int,
   wanted: [Tile],
   held: readonly fn(Tile) -> Held fails E,
+  latest_size: Int?,
 ) -> Verification fails PlanError | E {
   claim if succeeds { result.answers(wanted, size, height) }
   claim if succeeds { result.checks_only_what_it_must(wanted, size, height, held) }
@@ -57,11 +64,13 @@ pub fn make_verification<E>(
     }
   }
 
-  claim if can_verify(wanted, size, height) and every tile: Tile {
-    if tile.has_hashes(1, size, height) {
-      held(tile) returns answer and answer.widest() <= 1 << height
-    }
-  } {
+  claim if can_verify(wanted, size, height)
+      and plans.has_reached(size, latest_size)
+      and every tile: Tile {
+        if tile.has_hashes(1, size, height) {
+          held(tile) returns answer and answer.widest() <= 1 << height
+        }
+      } {
     succeeds
   }
 
@@ -70,6 +79,8 @@ pub fn make_verification<E>(
   if wanted.first_where(tile => tile.width_at(size, tile_height) == 0) is some(missing) {
     fail PlanError.no_such_tile(missing, size)
   }
+
+  latest = checked_latest_size(size, latest_size)
 
   var needs = Needs()
   for at, tile in wanted {
@@ -108,7 +119,8 @@ pub fn make_verification<E>(
     root = hash
   }
 
-  plan = list_needs(needs, root, size, tile_height)
+  var plan = list_needs(needs, root, size, tile_height)
+  plan.filled = filled_tiles(plan.fetch, latest, tile_height)
   proof lists_wanted(plan, needs, root, wanted, size, tile_height)
   proof checks_hold(plan, needs, root, size, tile_height)
   proof lists_only_needed(plan, needs, root, wanted, size, tile_height)

@@ -56,17 +56,18 @@ fn either_call(
   size: Int,
   wanted: [Tile],
   held: readonly fn(Tile) -> Held,
+  latest_size: Int? = none,
 ) -> Verification {
   if each(false, true) {
-    plan_verification_with_cache(height, size, wanted, held)
+    plan_verification_with_cache(height, size, wanted, held, latest_size)
   } else {
-    plan_verification(height, size, wanted, held)
+    plan_verification(height, size, wanted, held, latest_size)
   }
 }
 
 // These refusals come before the lookup is asked.
-fn refusal(height: Int, size: Int, wanted: [Tile]) -> PlanError? {
-  _ = either_call(height, size, wanted, never_asked) catch e { return e }
+fn refusal(height: Int, size: Int, wanted: [Tile], latest_size: Int? = none) -> PlanError? {
+  _ = either_call(height, size, wanted, never_asked, latest_size) catch e { return e }
   none
 }
 
@@ -197,4 +198,49 @@ test "the tallest tiles of the largest tree can be verified" {
   expect found.checks is [:root(hash), last]
     and hash.parts.size == 63
     and check_text(last) == "0/0 against 0 of 1/0"
+}
+
+fn downloads(found: Verification) -> Text {
+  list_text(found.fetch.map(one => TileCopy { ..one, width: found.download_width(one) }))
+}
+
+test "a tile that's still partial at the latest size is downloaded as it is without one" {
+  found = either_call(8, 70_000, [tile(0, 3)], _ => Held {}, latest_size: each(70_000, 70_100))
+  expect downloads(found) == "2/0:1 1/0:256 1/1:17 0/3:256 0/273:112"
+  expect found == plan_verification(8, 70_000, [tile(0, 3)])
+}
+
+test "a tile that the log has filled is downloaded whole, but listed and checked as it was" {
+  found = either_call(2, 27, [tile(0, 4)], _ => Held {}, latest_size: 32)
+  expect downloads(found) == "2/0:1 1/1:4 0/4:4 0/6:4"
+  expect lines(found) == ["fetch 2/0:1 1/1:2 0/4:4 0/6:3", root_of_27, "0/4 against 0 of 1/1"]
+}
+
+test "a verified partial copy that's enough still counts once the log has filled its tile" {
+  found = either_call(2, 27, [tile(0, 4)], of => holding(of, "1/1:1"), latest_size: 64)
+  expect downloads(found) == "0/4:4"
+  expect lines(found) == ["fetch 0/4:4", "verified 1/1:1", "0/4 against 0 of 1/1"]
+}
+
+test "so does a cached copy that has its tile's width at the head's size" {
+  found =
+    plan_verification_with_cache(2, 27, [tile(0, 6)], of => holding(of, "", "0/6:3 1/1:1"), 64)
+  expect downloads(found) == "2/0:4 1/1:4"
+  expect lines(found) == ["fetch 2/0:1 1/1:2", "unverified 0/6:3", root_of_27]
+}
+
+test "a latest size below the head's is refused, even with nothing wanted" {
+  latest_size = each(26, 0, Int.min_value())
+  expect refusal(2, 27, [], latest_size) == :bad_sizes(27, latest_size)
+  expect refusal(2, 27, [tile(0, 4)], latest_size) == :bad_sizes(27, latest_size)
+}
+
+test "a bad height, size or wanted tile is refused before a bad latest size" {
+  expect refusal(0, 27, [], latest_size: 26) == :bad_height(0)
+  expect refusal(2, -1, [], latest_size: -2) == :negative_size(-1)
+  expect refusal(2, 27, [tile(0, 7)], latest_size: 26) == :no_such_tile(tile(0, 7), 27)
+}
+
+test "a tile that only exists at the latest size can't be wanted" {
+  expect refusal(2, 27, [tile(0, 7)], latest_size: 64) == :no_such_tile(tile(0, 7), 27)
 }

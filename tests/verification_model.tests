@@ -62,10 +62,12 @@ data Outline {
   fetch: List<TileCopy> = [],
   verified: List<TileCopy> = [],
   unverified: List<TileCopy> = [],
+  download_widths: List<Int> = [],
 }
 
 fn outline(found: Verification) -> Outline {
   var seen = Outline { fetch: found.fetch, verified: found.verified, unverified: found.unverified }
+  seen.download_widths = found.fetch.map(one => found.download_width(one))
   for at, check in found.checks {
     match check {
       :root(hash) => {
@@ -101,6 +103,7 @@ fn model(
   wanted: [Tile],
   uses_cache: Bool,
   held: fn(Tile) -> Held,
+  latest_size: Int? = none,
 ) -> Outline {
   needs = needed_widths(height, size, wanted, held)
   var expected = Outline {}
@@ -117,6 +120,8 @@ fn model(
         expected.unverified.push(TileCopy { tile, width })
       } else {
         expected.fetch.push(TileCopy { tile, width })
+        is_filled = latest_size is some(latest) and width_of(tile, height, latest) == 1 << height
+        expected.download_widths.push(if is_filled { 1 << height } else { width })
       }
 
       if width == 1 << height {
@@ -136,11 +141,12 @@ fn call<E>(
   wanted: [Tile],
   uses_cache: Bool,
   held: readonly fn(Tile) -> Held fails E,
+  latest_size: Int? = none,
 ) -> Verification {
   if uses_cache {
-    plan_verification_with_cache(height, size, wanted, held)
+    plan_verification_with_cache(height, size, wanted, held, latest_size)
   } else {
-    plan_verification(height, size, wanted, held)
+    plan_verification(height, size, wanted, held, latest_size)
   }
 }
 
@@ -159,6 +165,14 @@ fn draw_tiles(height: Int, size: Int) -> List<Tile> {
 fn draw_width(tile: Tile, height: Int, size: Int) -> Int {
   whole = width_of(tile, height, size)
   min(sim.one_of([0, 0, Sim.below(7), whole - 1, whole, whole + 1]), 1 << height)
+}
+
+// Draws a latest size, which is often just enough to fill a partial tile, or one short of that.
+fn draw_latest_size(height: Int, size: Int) -> Int {
+  tile = sim.one_of(partial_tiles(height, size))
+  filled_at = (i128(tile.index) + 1) << ((tile.level + 1) * height)
+  if filled_at > Int.max_value() { return Int.max_value() }
+  sim.one_of([size, Int(filled_at) - 1, Int(filled_at), size + Sim.below(Int(filled_at) - size)])
 }
 
 // The claims about a lookup only cover one that computes its answer. This one uses a port, as a
@@ -180,16 +194,22 @@ with Disk = ChangingDisk {}
 fn compare_with_model(height: Int, size: Int) {
   uses_cache = each(false, true)
   wanted = draw_tiles(height, size)
-  found = call(height, size, wanted, uses_cache, tile => Disk.widths(tile, height, size))
+  latest: Int? = if each(false, true) { draw_latest_size(height, size) } else { none }
+  found = call(height, size, wanted, uses_cache, tile => Disk.widths(tile, height, size), latest)
   answers =
     Map.of(Disk.widths.calls, one => (one.args.tile, one.result else panic("there was no answer")))
-  expect outline(found) == model(height, size, wanted, uses_cache, tile => answers[tile])
+  expect outline(found) == model(height, size, wanted, uses_cache, tile => answers[tile], latest)
 
   // The lookup was asked once about each needed tile, and about no other.
   expect Disk.widths.calls.size == needed_widths(height, size, wanted, tile => answers[tile]).size
 
   // The order and repeats of the wanted tiles make no difference.
-  expect call(height, size, wanted.reversed() + wanted, uses_cache, tile => answers[tile]) == found
+  reordered = wanted.reversed() + wanted
+  expect call(height, size, reordered, uses_cache, tile => answers[tile], latest) == found
+
+  // The latest size changes nothing but the widths to download.
+  expect call(height, size, wanted, uses_cache, tile => answers[tile])
+    == Verification { ..found, filled: [] }
 }
 
 type Entries = Int where it >= 1
