@@ -128,6 +128,16 @@ fn load(edit tiles: Map<Tile, List<Text>>, wanted: [TileCopy], source: Map<Tile,
   }
 }
 
+// Downloads a tile from a log that has signed heads at two sizes, and deletes a tile's partial
+// copies once it's full. Keeps only the listed width.
+fn download(one: TileCopy, width: Int, height: Int, size: Int, latest_size: Int) -> List<Text> {
+  latest = publish(latest_size, height)[one.tile]
+  is_deleted = width < latest.size and latest.size == 1 << height
+  is_published = width == latest.size or width == publish(size, height)[one.tile].size
+  expect is_published and not is_deleted
+  copy latest[..width][..one.width]
+}
+
 fn width_in(store: Map<Tile, List<Text>>, tile: Tile) -> Int { store.get(tile)?.size else 0 }
 
 test "every proof in a small tree verifies" {
@@ -179,6 +189,26 @@ test "a client with tiles from other sizes builds a good proof, and fetches only
   }
 }
 
+test "a client whose head is behind the log can download every tile, and builds a good proof" (
+  height: SmallHeight,
+  a: SmallSize,
+  b: SmallSize,
+  behind: SmallSize,
+) {
+  size = max(a, b) + 1
+  latest_size = size + behind
+  request = each(Request.inclusion(min(a, b), size), Request.consistency(min(a, b), size))
+  found = plan(height, request, latest_size: latest_size)
+  expect Plan { ..found, filled: [] } == plan(height, request)
+
+  var tiles = Map<Tile, List<Text>>()
+  for one in found.fetch {
+    tiles[one.tile] = download(one, found.download_width(one), height, size, latest_size)
+  }
+
+  expect verify(request, build_proof(found, tiles))
+}
+
 fn held_in(verified: Map<Tile, List<Text>>, cache: Map<Tile, List<Text>>, tile: Tile) -> Held {
   Held { verified: width_in(verified, tile), unverified: width_in(cache, tile) }
 }
@@ -219,16 +249,28 @@ fn verify_tiles(
   wanted: [Tile],
   verified: Map<Tile, List<Text>> = Map(),
   cache: Map<Tile, List<Text>> = Map(),
+  latest_size: Int? = none,
 ) {
   found = if not cache.is_empty() {
-    plan_verification_with_cache(height, size, wanted, tile => held_in(verified, cache, tile))
+    plan_verification_with_cache(
+      height,
+      size,
+      wanted,
+      tile => held_in(verified, cache, tile),
+      latest_size,
+    )
   } else {
-    plan_verification(height, size, wanted, tile => held_in(verified, cache, tile))
+    plan_verification(height, size, wanted, tile => held_in(verified, cache, tile), latest_size)
   }
 
   log = publish(size, height)
   var tiles = Map<Tile, List<Text>>()
   load(edit tiles, found.fetch, log)
+  for one in found.fetch {
+    width = found.download_width(one)
+    expect download(one, width, height, size, latest_size else size) == tiles[one.tile]
+  }
+
   load(edit tiles, found.verified, verified)
   cut = Map.of(found.unverified, one => (one.tile, copy cache[one.tile][..one.width]))
   load(edit tiles, found.unverified, cut)
@@ -272,4 +314,15 @@ test "a client with tiles from other sizes verifies true tiles, and no changed h
   verified = draw_store(height)
   verify_tiles(height, size, wanted, verified)
   verify_tiles(height, size, wanted, verified, cache: draw_store(height))
+}
+
+test "a client whose head is behind the log can download every tile, and keeps no unchecked hash" (
+  height: SmallHeight,
+  last_entry: SmallSize,
+  behind: SmallSize,
+) {
+  size = last_entry + 1
+  wanted = [sim.one_of(publish(size, height).keys())]
+  verify_tiles(height, size, wanted, latest_size: size + behind)
+  verify_tiles(height, size, wanted, draw_store(height), draw_store(height), size + behind)
 }
