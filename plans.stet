@@ -34,6 +34,14 @@ pub fn make_plan<E>(
   latest_size: Int?,
 ) -> Plan fails PlanError | E {
   claim if succeeds { result.answers(request, height) }
+  claim if succeeds {
+    result.has_right_downloads(request.size(), latest_size, height)
+  }
+
+  claim if succeeds {
+    result.downloads_are_served(request.size(), latest_size, height)
+  }
+
   claim if succeeds { result.uses_best_copies(held) }
   claim if succeeds {
     every one in result.copies() {
@@ -178,6 +186,16 @@ pub fn checked_latest_size(size: Int, latest_size: Int?) -> Int fails PlanError 
 // Returns the full tiles to download in place of partial ones that the log may have deleted.
 // There's at most one for each level.
 pub fn filled_tiles(fetch: [TileCopy], latest: Int, height: Height) -> List<TileCopy> {
+  claim every full in result {
+    full.width == 1 << height and full.tile.has_hashes(1 << height, latest, height)
+  }
+
+  claim every one in fetch {
+    if one.width < 1 << height and one.tile.has_hashes(1 << height, latest, height) {
+      any full in result { full.tile == one.tile }
+    }
+  }
+
   width = tiles.full_width(height)
   fetch
     .filter(one => one.width < width and one.tile.is_full(latest, height))
@@ -210,6 +228,27 @@ pub spec fn Plan.answers(self, request: Request, height: Int) -> Bool {
     and (every one in @fetch { one.tile.has_width(one.width, request.size(), height) })
     and @lists_no_tile_twice()
     and @lists_tiles_in_order()
+}
+
+// The latest size is a possible one, and a tile is downloaded at full width if it's full by then.
+// Otherwise it's downloaded at its listed width.
+pub spec fn Plan.has_right_downloads(self, size: Int, latest_size: Int?, height: Int) -> Bool {
+  latest = latest_size else size
+  1 <= height <= 62
+    and latest >= size
+    and (latest > size or @filled.is_empty())
+    and every one in @fetch {
+      @download_width(one)
+        == if one.tile.has_hashes(1 << height, latest, height) { 1 << height } else { one.width }
+    }
+}
+
+// The log still has each download, and none is narrower than its tile is listed.
+pub spec fn Plan.downloads_are_served(self, size: Int, latest_size: Int?, height: Int) -> Bool {
+  1 <= height <= 62 and every one in @fetch {
+    @download_width(one) >= one.width
+      and one.tile.is_served(@download_width(one), size, latest_size else size, height)
+  }
 }
 
 // A verified copy comes first, then an unverified one, and a tile is fetched if neither is enough.

@@ -40,6 +40,13 @@ pub fn plan<E>(
   latest_size: Int? = none,
 ) -> Plan fails PlanError | E {
   claim if succeeds { result.answers(request, height) }
+  claim if succeeds {
+    result.has_right_downloads(request.size(), latest_size, height)
+  }
+
+  claim if succeeds {
+    result.downloads_are_served(request.size(), latest_size, height)
+  }
 
   // A tile counts as held only as far as it's verified, and is fetched only if that isn't enough.
   claim if succeeds { result.unverified.is_empty() }
@@ -79,6 +86,14 @@ pub restricted fn plan_trusting_cache<E>(
   weakens "Whoever can write to the cache chooses the hashes that a proof is built from."
 
   claim if succeeds { result.answers(request, height) }
+  claim if succeeds {
+    result.has_right_downloads(request.size(), latest_size, height)
+  }
+
+  claim if succeeds {
+    result.downloads_are_served(request.size(), latest_size, height)
+  }
+
   claim if succeeds { result.uses_best_copies(held) }
 
   // There's no plan if the lookup fails for a needed tile, or gives it an impossible width, even
@@ -110,6 +125,8 @@ pub fn plan_verification<E>(
   latest_size: Int? = none,
 ) -> Verification fails PlanError | E {
   claim if succeeds { result.answers(wanted, size, height) }
+  claim if succeeds { result.has_right_downloads(size, latest_size, height) }
+  claim if succeeds { result.downloads_are_served(size, latest_size, height) }
   claim if succeeds { result.checks_only_what_it_must(wanted, size, height, held) }
   claim if succeeds {
     every one in result.verified { one.width == held(one.tile).verified }
@@ -154,6 +171,8 @@ pub fn plan_verification_with_cache<E>(
   latest_size: Int? = none,
 ) -> Verification fails PlanError | E {
   claim if succeeds { result.answers(wanted, size, height) }
+  claim if succeeds { result.has_right_downloads(size, latest_size, height) }
+  claim if succeeds { result.downloads_are_served(size, latest_size, height) }
   claim if succeeds { result.checks_only_what_it_must(wanted, size, height, held) }
   claim if succeeds {
     every one in result.verified { one.width == held(one.tile).verified }

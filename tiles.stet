@@ -116,6 +116,13 @@ pub spec fn Tile.has_width(self, width: Int, size: Int, height: Height) -> Bool 
   @has_hashes(width, size, height) and not @has_hashes(width + 1, size, height)
 }
 
+// A log with heads of these two sizes has published the tile at this width, and can't have deleted
+// it yet, since it only deletes the partial copies of a full tile.
+pub spec fn Tile.is_served(self, width: Int, size: Int, latest: Int, height: Height) -> Bool {
+  (@has_width(width, size, height) or @has_width(width, latest, height))
+    and not (width < 1 << height and @has_width(1 << height, latest, height))
+}
+
 // The first entry below the hash at a position in a tile.
 pub spec fn Tile.entry_at(self, position: Int, height: Height) -> Int {
   ((@index << height) + position) << (@level * height)

@@ -45,6 +45,8 @@ pub fn make_verification<E>(
   latest_size: Int?,
 ) -> Verification fails PlanError | E {
   claim if succeeds { result.answers(wanted, size, height) }
+  claim if succeeds { result.has_right_downloads(size, latest_size, height) }
+  claim if succeeds { result.downloads_are_served(size, latest_size, height) }
   claim if succeeds { result.checks_only_what_it_must(wanted, size, height, held) }
   claim if succeeds {
     every one in result.verified { one.width == held(one.tile).verified }

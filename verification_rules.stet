@@ -42,6 +42,37 @@ pub spec fn Verification.checks_only_what_it_must<E>(
     }
 }
 
+// The latest size is a possible one, and a tile is downloaded at full width if it's full by then.
+// Otherwise it's downloaded at its listed width.
+pub spec fn Verification.has_right_downloads(
+  self,
+  size: Int,
+  latest_size: Int?,
+  height: Int,
+) -> Bool {
+  latest = latest_size else size
+  1 <= height <= 62
+    and latest >= size
+    and (latest > size or @filled.is_empty())
+    and every one in @fetch {
+      @download_width(one)
+        == if one.tile.has_hashes(1 << height, latest, height) { 1 << height } else { one.width }
+    }
+}
+
+// The log still has each download, and none is narrower than its tile is listed.
+pub spec fn Verification.downloads_are_served(
+  self,
+  size: Int,
+  latest_size: Int?,
+  height: Int,
+) -> Bool {
+  1 <= height <= 62 and every one in @fetch {
+    @download_width(one) >= one.width
+      and one.tile.is_served(@download_width(one), size, latest_size else size, height)
+  }
+}
+
 pub spec fn Verification.copies(self) -> [TileCopy] { @fetch + @verified + @unverified }
 
 // The copies that count as verified once the checks pass.
