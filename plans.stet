@@ -34,14 +34,8 @@ pub fn make_plan<E>(
   latest_size: Int?,
 ) -> Plan fails PlanError | E {
   claim if succeeds { result.answers(request, height) }
-  claim if succeeds {
-    result.has_right_downloads(request.size(), latest_size, height)
-  }
-
-  claim if succeeds {
-    result.downloads_are_served(request.size(), latest_size, height)
-  }
-
+  claim if succeeds { result.has_right_downloads(request, latest_size, height) }
+  claim if succeeds { result.downloads_are_served(request, latest_size, height) }
   claim if succeeds { result.uses_best_copies(held) }
   claim if succeeds {
     every one in result.copies() {
@@ -232,7 +226,13 @@ pub spec fn Plan.answers(self, request: Request, height: Int) -> Bool {
 
 // The latest size is a possible one, and a tile is downloaded at full width if it's full by then.
 // Otherwise it's downloaded at its listed width.
-pub spec fn Plan.has_right_downloads(self, size: Int, latest_size: Int?, height: Int) -> Bool {
+pub spec fn Plan.has_right_downloads(
+  self,
+  request: Request,
+  latest_size: Int?,
+  height: Int,
+) -> Bool {
+  size = request.size()
   latest = latest_size else size
   1 <= height <= 62
     and latest >= size
@@ -244,7 +244,13 @@ pub spec fn Plan.has_right_downloads(self, size: Int, latest_size: Int?, height:
 }
 
 // The log still has each download, and none is narrower than its tile is listed.
-pub spec fn Plan.downloads_are_served(self, size: Int, latest_size: Int?, height: Int) -> Bool {
+pub spec fn Plan.downloads_are_served(
+  self,
+  request: Request,
+  latest_size: Int?,
+  height: Int,
+) -> Bool {
+  size = request.size()
   1 <= height <= 62 and every one in @fetch {
     @download_width(one) >= one.width
       and one.tile.is_served(@download_width(one), size, latest_size else size, height)

@@ -40,13 +40,8 @@ pub fn plan<E>(
   latest_size: Int? = none,
 ) -> Plan fails PlanError | E {
   claim if succeeds { result.answers(request, height) }
-  claim if succeeds {
-    result.has_right_downloads(request.size(), latest_size, height)
-  }
-
-  claim if succeeds {
-    result.downloads_are_served(request.size(), latest_size, height)
-  }
+  claim if succeeds { result.has_right_downloads(request, latest_size, height) }
+  claim if succeeds { result.downloads_are_served(request, latest_size, height) }
 
   // A tile counts as held only as far as it's verified, and is fetched only if that isn't enough.
   claim if succeeds { result.unverified.is_empty() }
@@ -86,14 +81,8 @@ pub restricted fn plan_trusting_cache<E>(
   weakens "Whoever can write to the cache chooses the hashes that a proof is built from."
 
   claim if succeeds { result.answers(request, height) }
-  claim if succeeds {
-    result.has_right_downloads(request.size(), latest_size, height)
-  }
-
-  claim if succeeds {
-    result.downloads_are_served(request.size(), latest_size, height)
-  }
-
+  claim if succeeds { result.has_right_downloads(request, latest_size, height) }
+  claim if succeeds { result.downloads_are_served(request, latest_size, height) }
   claim if succeeds { result.uses_best_copies(held) }
 
   // There's no plan if the lookup fails for a needed tile, or gives it an impossible width, even

@@ -16,22 +16,24 @@ cat > src/main.stet <<'END'
 import io
 import logs/tile_planner { Held, Plan, Request, Tile, Verification, plan, plan_verification }
 
-fn plan_from_disk(height: Int, request: Request) -> Plan {
+fn plan_from_disk(height: Int, request: Request, latest: Int?) -> Plan {
   claim if succeeds { result.answers(request, height) }
   claim if succeeds { result.unverified.is_empty() }
+  claim if succeeds { result.downloads_are_served(request, latest, height) }
 
-  plan(height, request, _ => Held { verified: io.read("tile").size / 32 })
+  plan(height, request, _ => Held { verified: io.read("tile").size / 32 }, latest)
 }
 
-fn verification_from_disk(height: Int, size: Int, wanted: [Tile]) -> Verification {
+fn verification_from_disk(height: Int, size: Int, wanted: [Tile], latest: Int?) -> Verification {
   claim if succeeds { result.answers(wanted, size, height) }
+  claim if succeeds { result.downloads_are_served(size, latest, height) }
 
-  plan_verification(height, size, wanted, _ => Held { verified: io.read("tile").size / 32 })
+  plan_verification(height, size, wanted, _ => Held { verified: io.read("tile").size / 32 }, latest)
 }
 
 fn main() {
-  _ = plan_from_disk(8, :inclusion(entry: 0, size: 7))
-  _ = verification_from_disk(8, 7, [Tile { level: 0, index: 0 }])
+  _ = plan_from_disk(8, :inclusion(entry: 0, size: 7), 256)
+  _ = verification_from_disk(8, 7, [Tile { level: 0, index: 0 }], 256)
 }
 END
 
