@@ -1,6 +1,7 @@
 #!/bin/sh
 # Plans to verify 100,000 tiles in a built program, and fails if that takes more than seconds. The
 # tiles are out of order and spread over the largest tree, so at height 1 they need 4.7 million.
+# It does the same for a head that's so far behind that the log has filled every partial tile.
 
 set -eu
 package=$PWD
@@ -26,6 +27,13 @@ fn main() {
     if cached.unverified != fetched { panic("the two calls check different tiles") }
     Console.print("{fetched.size} tiles, {cached.checks.size} checks")
   }
+
+  head_size = size / 2
+  step = (head_size >> 1) / count
+  wanted = List.filled_by(count, at => Tile { level: 0, index: at * 7919 % count * step })
+  behind = plan_verification(1, head_size, wanted, latest_size: size)
+  wider = behind.fetch.count(one => behind.download_width(one) > one.width)
+  Console.print("{wider} tiles are downloaded wider")
 }
 END_OF_PROGRAM
 
@@ -34,4 +42,5 @@ timeout 30 tmp/main > printed
 diff - printed <<'END_OF_OUTPUT'
 4731117 tiles, 4731055 checks
 532902 tiles, 532895 checks
+62 tiles are downloaded wider
 END_OF_OUTPUT

@@ -136,6 +136,11 @@ class UserProject(unittest.TestCase):
               wanted = [Tile { level: 0, index: 3 }]
               _ = tile_planner.plan_verification(8, 70_000, wanted, lookup)
               _ = tile_planner.plan_verification_with_cache(8, 70_000, wanted, lookup)
+
+              found = plan(8, request, lookup, latest_size: 256)
+              for one in found.fetch { _ = found.download_width(one) }
+              checked = tile_planner.plan_verification(8, 70_000, wanted, lookup, 70_144)
+              for one in checked.fetch { _ = checked.download_width(one) }
             }
         """)
         self.passes("prove", "--thorough")
