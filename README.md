@@ -36,12 +36,13 @@ The program in demo/ goes on to verify those tiles, read the proof out of them, 
 - `height` is from 1 to 62. A full tile is 2^height hashes wide.
 - `request` is `:inclusion(entry, size)` or `:consistency(old_size, new_size)`. Entries are numbered from 0.
 - `held` takes a `Tile` and returns `Held { verified, unverified }`, the widths in hashes of your copies of it, which are 0 by default. It may read files, log and fail, but can't change anything. The planner takes its word for what's verified.
+- Each call also takes an optional `latest_size`, for [when the log is ahead of your head](#when-the-log-is-ahead-of-your-head).
 
 A call fails with a `PlanError` if the height or the request is impossible, or if a needed tile's held width is more than 2^height. `plan` only looks at the verified width, and `plan_trusting_cache` at both. Otherwise it returns a `Plan`:
 
 | Field | What it has |
 |-|-|
-| `fetch` | The tiles to ask for, each with its width at the requested size. One that's narrower than 2^height is a partial tile |
+| `fetch` | The tiles to ask for, each with its width at the requested size. One that's narrower than 2^height is a partial tile. If you gave a latest size, ask for each at `download_width(one)` |
 | `verified`, `unverified` | The held tiles to read, each with the width that your lookup gave |
 | `proof` | The proof's hashes in order, each with the `entries` below it and its `parts` |
 
@@ -91,13 +92,40 @@ Both calls fail with a `PlanError` for a bad height, then for a negative size, a
 
 | Field | What it has |
 |-|-|
-| `fetch`, `unverified` | The tiles to fetch or to read from the cache, and then check, each with its width at the head's size |
+| `fetch`, `unverified` | The tiles to fetch or to read from the cache, and then check, each with its width at the head's size. If you gave a latest size, ask for each one in `fetch` at `download_width(one)` |
 | `verified` | The verified tiles that are wanted or that the checks read, each with the width that your lookup gave |
 | `checks` | First `:root(hash)`, if a partial tile has to be checked: the hash, which has parts as a proof's does, must equal the head's root. Then `:parent(tile, parent, position)` for each full tile to check: the root of its hashes must equal that hash of its parent |
 
 Read each tile only from the copy that's listed. If every check passes, the tiles in `fetch` and `unverified` are verified up to their listed widths, and no further, so cut a wider copy down before you keep it. If one fails, keep none of them. `fetch_and_verify` in demo/src/main.stet does this for fetched tiles.
 
 100,000 wanted tiles take about 0.2 seconds at height 8. At height 1, where they can need 4.7 million tiles, they take about 2 seconds and 830 MB.
+
+## When the log is ahead of your head
+A log may delete a partial tile once that tile is full. So give `latest_size` whenever you know that the log has grown past the size that you're asking about, as from a newer tree head. It's the last argument of all four calls. If a partial tile turns out to be gone, get the log's newest size and plan again. Ask the log for each tile in `fetch` at the plan's `download_width`:
+
+    import logs/tile_planner { plan }
+
+    fn main() {
+      found = plan(8, :inclusion(entry: 1000, size: 70_000), latest_size: 70_144)
+
+      for one in found.fetch {
+        width = found.download_width(one)
+        Console.print("download {one.tile.level}/{one.tile.index} at width {width}, and keep {one.width}")
+      }
+    }
+
+The log has filled the last tile, so this prints:
+
+    download 0/3 at width 256, and keep 256
+    download 1/0 at width 256, and keep 256
+    download 1/1 at width 17, and keep 17
+    download 0/273 at width 256, and keep 112
+
+`download_width(one)` is 2^height if the tile is full at the latest size, and otherwise it's `one.width`. A `Plan` and a `Verification` both have it, and both list in `filled` the tiles for which it's more than `one.width`, at their full width. The rest of the plan is the same as without a latest size, including the widths in `fetch`.
+
+**Cut each download down to `one.width` before you keep it as verified.** Its other hashes are newer than your head, so no check covers them, and the log could have sent anything there.
+
+A latest size below the size that you asked about (the newer one, for consistency) is refused as `:bad_sizes(size, latest_size)`, even if no tile is needed. That comes after the other refusals of arguments, and before the lookup is called.
 
 ## What's proved
 These hold for all arguments, and for any lookup that only computes its answer, or fails, from the tile and the data that it's given. The planner's own code can't panic or loop forever.
@@ -112,7 +140,7 @@ Of a proof's plan:
 - `plan` never counts an unverified tile. `plan_trusting_cache` uses one only if the verified copy isn't enough.
 - Consistency between equal sizes needs no tiles.
 - There's no plan for a bad height or request, or if the lookup fails for a needed tile or gives it an impossible width. For `plan_trusting_cache`, that includes the width of a copy that it wouldn't use.
-- A good height and request always get a plan, if the lookup gives a possible answer for every needed tile.
+- A good height, request and latest size always get a plan, if the lookup gives a possible answer for every needed tile.
 
 Of a plan to verify tiles:
 - Every wanted tile is listed whole. Every listed tile is wanted or read by a check, and none is listed twice.
@@ -124,16 +152,22 @@ Of a plan to verify tiles:
 - There's no plan for a bad height, a negative size or a wanted tile that doesn't exist, or if the lookup fails for a listed tile or gives it an impossible width that the call looks at.
 - Good arguments always get a plan, if the lookup gives a possible answer for every tile of the tree.
 
+Of both:
+- The points above hold whatever latest size you give, and there's no plan if it's below the size that you asked about.
+- A tile to fetch is downloaded at full width if it's full at the latest size, and otherwise at its listed width. With no latest size, or an equal one, `filled` is empty.
+- No download is of a partial tile that's full at the latest size. Each has the width that its tile has at the size that you asked about or at the latest one, and is at least as wide as it's listed.
+
 ## Where the proofs stop
 - They don't cover a lookup that reads files or logs (but see the last point), nor a panic or an endless loop in your lookup.
 - The prover lets one sample type stand for whatever your lookup fails with. The planner only passes that failure on.
 - RFC 6962 here means rfc6962.stet, which is a transcription of its definitions. The proofs say nothing of hashing, or of whether what you call verified really is.
-- Adding the package doesn't prove its claims again for your program. To have that done, put a claim on your own function that calls it. `claim if succeeds { result.answers(request, height) }` can be proved even if your lookup reads files. It covers the hashes, their places and the lists of tiles, but not which list a tile is in, or a held copy's real width. So can `result.answers(wanted, size, height)` of a plan to verify tiles, which covers the first three points about those, and the order.
+- Adding the package doesn't prove its claims again for your program. To have that done, put a claim on your own function that calls it. `claim if succeeds { result.answers(request, height) }` can be proved even if your lookup reads files. It covers the hashes, their places and the lists of tiles, but not which list a tile is in, or a held copy's real width. So can `result.answers(wanted, size, height)` of a plan to verify tiles, which covers the first three points about those, and the order. So can `result.downloads_are_served(request, latest_size, height)`, which covers the last point about downloads, and takes the size in place of the request for a plan to verify tiles.
 
 ## What's only tested
 - The RFC's own examples come out right, and proofs that are built from a plan's tiles pass the verification algorithms of RFC 9162, in trees of up to about 100 entries.
 - True tiles pass every check, and changing any listed hash of a fetched or unverified tile fails one, in trees of up to about 100 entries.
 - Plans to verify tiles match a slow model of the rules, in trees of any size, whatever the order and repeats of the wanted tiles.
+- A latest size changes nothing in a plan but `filled` and the widths to download. A client can download every tile from a log that deletes partial ones, and still build its proof or make its checks, in trees of up to about 100 entries.
 - The lookup is called once for each needed tile, and for no other. A plan follows the answers of a lookup that uses a port, even if those change from call to call.
 - Each refusal has the right case, numbers and message, the refusals come in the right order, and a lookup's own failure is the one that reaches the caller.
 
@@ -143,6 +177,6 @@ test/users.py adds the package to a new project, and tests these there:
 - A lookup that reads a file works, and one that writes a file or changes a variable doesn't compile.
 - A program that says `must not panic` and `must terminate` can make all four calls.
 
-test/mirror.sh plans 100,000 tiles at heights 1 and 8 in a built program, under a time limit.
+test/mirror.sh plans 100,000 tiles at heights 1 and 8 in a built program, and at height 1 with a latest size, under a time limit.
 
-`stet prove --thorough` and `stet test --thorough --scripts` check all of this. The scripts need Python 3.11 or later. slow/file_lookup.sh, which those don't run, proves the two claims above in a program whose lookup reads files.
+`stet prove --thorough` and `stet test --thorough --scripts` check all of this. The scripts need Python 3.11 or later. slow/file_lookup.sh, which those don't run, proves the claims above in a program whose lookup reads files.

@@ -102,6 +102,10 @@ class UserProject(unittest.TestCase):
         self.write("src/main.stet", readme_block(after="and the tiles that you want:"))
         self.assertEqual(self.passes("run"), readme_block(after="It prints:"))
 
+    def test_the_readme_example_of_a_latest_size_prints_what_the_readme_says(self):
+        self.write("src/main.stet", readme_block(after="at the plan's `download_width`:"))
+        self.assertEqual(self.passes("run"), readme_block(after="so this prints:"))
+
     def test_the_package_needs_no_grants(self):
         self.write("src/main.stet", EXAMPLE)
         self.assertIn("`logs/tile_planner` only computes.", self.passes("needs"))
