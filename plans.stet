@@ -64,6 +64,7 @@ pub fn make_plan<E>(
 
   var plan = choose_copies(proof, needs, size, tile_height, held)
   plan.filled = filled_tiles(plan.fetch, latest, tile_height)
+  proof downloads_hold(plan.fetch, plan.filled, size, latest, tile_height)
   plan
 }
 
@@ -180,15 +181,7 @@ pub fn checked_latest_size(size: Int, latest_size: Int?) -> Int fails PlanError 
 // Returns the full tiles to download in place of partial ones that the log may have deleted.
 // There's at most one for each level.
 pub fn filled_tiles(fetch: [TileCopy], latest: Int, height: Height) -> List<TileCopy> {
-  claim every full in result {
-    full.width == 1 << height and full.tile.has_hashes(1 << height, latest, height)
-  }
-
-  claim every one in fetch {
-    if one.width < 1 << height and one.tile.has_hashes(1 << height, latest, height) {
-      any full in result { full.tile == one.tile }
-    }
-  }
+  claim are_filled_tiles(result, fetch, latest, height)
 
   width = tiles.full_width(height)
   fetch
@@ -299,4 +292,48 @@ pub spec fn Plan.times_listed(self, tile: Tile) -> Int {
   @fetch.count(one => one.tile == tile)
     + @verified.count(one => one.tile == tile)
     + @unverified.count(one => one.tile == tile)
+}
+
+// These are the partial tiles in fetch that are full at the latest size, at their full width.
+pub spec fn are_filled_tiles(
+  filled: [TileCopy],
+  fetch: [TileCopy],
+  latest: Int,
+  height: Height,
+) -> Bool {
+  opaque
+
+  (every full in filled {
+    full.width == 1 << height
+      and full.tile.has_hashes(1 << height, latest, height)
+      and any one in fetch { one.tile == full.tile and one.width < 1 << height }
+  })
+    and every one in fetch {
+      if one.width < 1 << height and one.tile.has_hashes(1 << height, latest, height) {
+        any full in filled { full.tile == one.tile }
+      }
+    }
+}
+
+// This keeps the tiles' arithmetic out of the long proofs that use it, which are unsteady
+// otherwise.
+pub proof fn downloads_hold(
+  fetch: List<TileCopy>,
+  filled: List<TileCopy>,
+  size: Int,
+  latest: Int,
+  height: Height,
+) {
+  require size <= latest, are_filled_tiles(filled, fetch, latest, height)
+  require every one in fetch { one.tile.has_width(one.width, size, height) }
+  claim latest > size or filled.is_empty()
+  claim every one in fetch {
+    width_to_download(one, filled)
+      == if one.tile.has_hashes(1 << height, latest, height) { 1 << height } else { one.width }
+  }
+
+  claim every one in fetch {
+    width_to_download(one, filled) >= one.width
+      and one.tile.is_served(width_to_download(one, filled), size, latest, height)
+  }
 }

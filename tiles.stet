@@ -119,6 +119,8 @@ pub spec fn Tile.has_width(self, width: Int, size: Int, height: Height) -> Bool 
 // A log with heads of these two sizes has published the tile at this width, and can't have deleted
 // it yet, since it only deletes the partial copies of a full tile.
 pub spec fn Tile.is_served(self, width: Int, size: Int, latest: Int, height: Height) -> Bool {
+  opaque
+
   (@has_width(width, size, height) or @has_width(width, latest, height))
     and not (width < 1 << height and @has_width(1 << height, latest, height))
 }

@@ -127,6 +127,7 @@ pub fn make_verification<E>(
   proof checks_hold(plan, needs, root, size, tile_height)
   proof lists_only_needed(plan, needs, root, wanted, size, tile_height)
   proof root_is_needed(plan, before_root, needs, root, wanted, size, tile_height)
+  proof plans.downloads_hold(plan.fetch, plan.filled, size, latest, tile_height)
   plan
 }
 
