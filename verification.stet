@@ -106,6 +106,7 @@ pub fn make_verification<E>(
     prove every part in hash.parts { part.tile.has_hashes(part.end(), size, tile_height) }
 
     for at, part in hash.parts {
+      // The root's parts only add to the needs, and each brings those that it leads to.
       invariant is_complete(needs, size, tile_height) and has_grown(before_root, needs)
       invariant every i in 0..at { has_need(needs, hash.parts[i].tile, hash.parts[i].end()) }
       invariant has_answers(needs, tile_height, held)
@@ -198,8 +199,6 @@ fn list_needs(needs: Needs, root: ProofHash?, size: Count, height: Height) -> Ve
 
   var entries = needs.entry_list()
   entries.sort_by(entry => (-entry.key.level, entry.key.index))
-
-  prove every entry in entries { needs.get(entry.key) == entry.value }
 
   for at, entry in entries {
     // The plan has nothing but needs, and has each of those so far.
