@@ -175,8 +175,7 @@ test/users.py adds the package to a new project, and tests these there:
 - It adds with no warning of an unproved guard and needs no grants, the examples above print what's shown, and the demo passes its test.
 - `plan_trusting_cache` is listed as an opt-out, a program can ban it, and a restricted folder needs a grant to call it. The function behind it can't be called directly. A program that bans it can still call `plan_verification_with_cache`.
 - A lookup that reads a file works, and one that writes a file or changes a variable doesn't compile.
-- A program that says `must not panic` and `must terminate` can make all four calls.
 
 test/mirror.sh plans 100,000 tiles at heights 1 and 8 in a built program, and at height 1 with a latest size, under a time limit.
 
-`stet prove --thorough` and `stet test --thorough --scripts` check all of this. The scripts need Python 3.11 or later. slow/file_lookup.sh, which those don't run, proves the claims above in a program whose lookup reads files.
+`stet prove --thorough` and `stet test --thorough --scripts` check all of this. The scripts need Python 3.11 or later. They don't run the two scripts in slow/: file_lookup.sh proves the claims above in a program whose lookup reads files, and no_panic.sh proves that a program that says `must not panic` and `must terminate` can make all four calls.

@@ -117,38 +117,6 @@ class UserProject(unittest.TestCase):
         self.assertEqual(tested.returncode, 0, tested.stderr)
         self.assertRegex(tested.stderr, r"Tested +[1-9]\d* tests? passed")
 
-    # A user's `must not panic` covers the package too, but can't use its `proved require` lines.
-    def test_a_program_that_must_not_panic_or_hang_can_make_every_call(self):
-        self.write("src/main.stet", """
-            must not panic
-            must terminate
-
-            import logs/tile_planner { Held, Request, Tile, plan, plan_trusting_cache }
-
-            data Unreadable { tile: Tile }
-
-            fn lookup(tile: Tile) -> Held {
-              if tile.index == 9 { fail Unreadable { tile } }
-              Held { verified: 3, unverified: 200 }
-            }
-
-            fn main() {
-              request = Request.inclusion(entry: 0, size: 7)
-              _ = plan(8, request, lookup)
-              _ = plan_trusting_cache(8, request, lookup)
-
-              wanted = [Tile { level: 0, index: 3 }]
-              _ = tile_planner.plan_verification(8, 70_000, wanted, lookup)
-              _ = tile_planner.plan_verification_with_cache(8, 70_000, wanted, lookup)
-
-              found = plan(8, request, lookup, latest_size: 256)
-              for one in found.fetch { _ = found.download_width(one) }
-              checked = tile_planner.plan_verification(8, 70_000, wanted, lookup, 70_144)
-              for one in checked.fetch { _ = checked.download_width(one) }
-            }
-        """)
-        self.passes("prove", "--thorough")
-
     def test_trusting_the_cache_is_an_opt_out_that_a_program_can_ban(self):
         self.write("src/main.stet", program("plan_trusting_cache"))
         self.assertEqual(self.passes("run"), "0\n")
