@@ -37,5 +37,3 @@ Of both:
 - An unverified copy can only be checked in place of a fetched one if it has the tile's whole width at that size, even if less of it is needed.
 - If the lookup goes wrong for several tiles of a plan to verify tiles, the refusal names the first that was asked about, which can depend on the order of the wanted tiles.
 - `plan` and `plan_verification` ignore the unverified width altogether, even an impossible one. They still fail if the lookup does, so a lookup for them shouldn't read the cache.
-- A tile to fetch that's still partial at the latest size is downloaded at its width at the size that I asked about, even if it has grown since.
-- A latest size below the size that I asked about is refused even if no tile is needed. That comes after the other refusals of arguments, and before the lookup is called.

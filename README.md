@@ -123,7 +123,7 @@ The log has filled the last tile, so this prints:
 
 `download_width(one)` is 2^height if the tile is full at the latest size, and otherwise it's `one.width`. A `Plan` and a `Verification` both have it, and both list in `filled` the tiles for which it's more than `one.width`, at their full width. The rest of the plan is the same as without a latest size, including the widths in `fetch`.
 
-**Cut each download down to `one.width` before you keep it as verified.** Its other hashes are newer than your head, so no check covers them, and the log could have sent anything there.
+**Verifying a download only covers its first `one.width` hashes, so cut it down to those before you keep it as verified.** The others are newer than your head, and the log could have sent anything there.
 
 A latest size below the size that you asked about (the newer one, for consistency) is refused as `:bad_sizes(size, latest_size)`, even if no tile is needed. That comes after the other refusals of arguments, and before the lookup is called.
 
@@ -161,7 +161,7 @@ Of both:
 - They don't cover a lookup that reads files or logs (but see the last point), nor a panic or an endless loop in your lookup.
 - The prover lets one sample type stand for whatever your lookup fails with. The planner only passes that failure on.
 - RFC 6962 here means rfc6962.stet, which is a transcription of its definitions. The proofs say nothing of hashing, or of whether what you call verified really is.
-- Adding the package doesn't prove its claims again for your program. To have that done, put a claim on your own function that calls it. `claim if succeeds { result.answers(request, height) }` can be proved even if your lookup reads files. It covers the hashes, their places and the lists of tiles, but not which list a tile is in, or a held copy's real width. So can `result.answers(wanted, size, height)` of a plan to verify tiles, which covers the first three points about those, and the order. So can `result.downloads_are_served(request, latest_size, height)`, which covers the last point about downloads, and takes the size in place of the request for a plan to verify tiles.
+- Adding the package doesn't prove its claims again for your program. To have that done, put a claim on your own function that calls it. `claim if succeeds { result.answers(request, height) }` can be proved even if your lookup reads files. It covers the hashes, their places and the lists of tiles, but not which list a tile is in, or a held copy's real width. So can `result.answers(wanted, size, height)` of a plan to verify tiles, which covers the first three points about those, and the order. So can `result.downloads_are_served(request, latest_size, height)`, which covers the last point under "Of both", and takes the size in place of the request for a plan to verify tiles.
 
 ## What's only tested
 - The RFC's own examples come out right, and proofs that are built from a plan's tiles pass the verification algorithms of RFC 9162, in trees of up to about 100 entries.
