@@ -128,11 +128,13 @@ The log has filled the last tile, so this prints:
 A latest size below the size that you asked about (the newer one, for consistency) is refused as `:bad_sizes(size, latest_size)`, even if no tile is needed. That comes after the other refusals of arguments, and before the lookup is called.
 
 ## What's proved
-These hold for all arguments, and for any lookup that only computes its answer, or fails, from the tile and the data that it's given. The planner's own code can't panic or loop forever.
+These hold for all arguments, as long as your lookup doesn't read files, log or use any other port. For one that does, see [where the proofs stop](#where-the-proofs-stop). The planner's own code can't panic or loop forever.
+
+Below, a held width is impossible only if it's more than 2^height. Any other is believed, even if the log hasn't grown that far.
 
 Of a proof's plan:
 - The plan has exactly the hashes that RFC 6962 defines for the proof, in its order.
-- Each part is in the tile that integer division gives, and the hashes at its position are over exactly its entries. A hash's parts make up exactly that hash's entries.
+- A hash's parts together cover exactly its entries. Each part is in the tile that integer division gives, at the position where its hashes are stored.
 - Every part lies in a tile that's fetched or held, within that copy's width.
 - Every listed tile has a needed hash, and none is listed twice. A tile is fetched only if no copy that counts as held has all that's needed from it.
 - `fetch`, `verified` and `unverified` each list their tiles in the order in which the proof first needs them.
@@ -146,10 +148,11 @@ Of a plan to verify tiles:
 - Every wanted tile is listed whole. Every listed tile is wanted or read by a check, and none is listed twice.
 - Every fetched or unverified tile is listed at exactly its width at that size, and each of those hashes goes into the root that some check works out.
 - The two sides of a check are over exactly the same entries. It compares with the head, a verified copy, or a tile that an earlier check covered, and reads only listed tiles, within their widths.
-- A tile is checked only if its verified copy lacks a hash that's wanted, or that the root check or another tile's check reads. There's a root check only if that's so of some partial tile even without it.
+- A tile is checked only if its verified copy lacks a needed hash: one that's wanted, or that the root check or another tile's check reads.
+- There's a root check only if some partial tile's verified copy lacks a hash that's wanted, or that a parent check reads.
 - `plan_verification` lists no unverified tile. `plan_verification_with_cache` reads a tile that it checks from the cache exactly if that copy is wide enough. A verified tile has the lookup's width.
 - The root check comes first, and the parent checks and the lists are in the order given above.
-- There's no plan for a bad height, a negative size or a wanted tile that doesn't exist, or if the lookup fails for a listed tile or gives it an impossible width that the call looks at.
+- There's no plan for a bad height, a negative size or a wanted tile that doesn't exist. Nor is there one if the lookup fails for a needed tile or gives it an impossible width. Only `plan_verification_with_cache` looks at the unverified width.
 - Good arguments always get a plan, if the lookup gives a possible answer for every tile of the tree.
 
 Of both:
@@ -158,10 +161,20 @@ Of both:
 - No download is of a partial tile that's full at the latest size. Each has the width that its tile has at the size that you asked about or at the latest one, and is at least as wide as it's listed.
 
 ## Where the proofs stop
-- They don't cover a lookup that reads files or logs (but see the last point), nor a panic or an endless loop in your lookup.
+- They don't cover a lookup that reads files or logs, nor a panic or an endless loop in your lookup.
 - The prover lets one sample type stand for whatever your lookup fails with. The planner only passes that failure on.
 - RFC 6962 here means rfc6962.stet, which is a transcription of its definitions. The proofs say nothing of hashing, or of whether what you call verified really is.
-- Adding the package doesn't prove its claims again for your program. To have that done, put a claim on your own function that calls it. `claim if succeeds { result.answers(request, height) }` can be proved even if your lookup reads files. It covers the hashes, their places and the lists of tiles, but not which list a tile is in, or a held copy's real width. So can `result.answers(wanted, size, height)` of a plan to verify tiles, which covers the first three points about those, and the order. So can `result.downloads_are_served(request, latest_size, height)`, which covers the last point under "Of both", and takes the size in place of the request for a plan to verify tiles.
+- Adding the package doesn't prove its claims again for your program.
+
+To prove a rule for your own program, put a claim on your function that calls the planner, as in `claim if succeeds { result.answers(request, height) }`. These can be proved even if your lookup reads files:
+
+| Claim | What it covers |
+|-|-|
+| `result.answers(request, height)` | A proof's hashes are right and in the right places, and just their tiles are listed, once each and in order |
+| `result.answers(wanted, size, height)` | The first three points about a plan to verify tiles, and its order |
+| `result.downloads_are_served(request, latest_size, height)` | The last point under "Of both". For a plan to verify tiles, give the size in place of the request |
+
+**None of these says that a tile which is listed as held is one that your lookup reported, or has that width.** A plan that called every wanted tile verified, and checked nothing, would meet them. So if your lookup reads files, it's only tested that the plan follows its answers.
 
 ## What's only tested
 - The RFC's own examples come out right, and proofs that are built from a plan's tiles pass the verification algorithms of RFC 9162, in trees of up to about 100 entries.
