@@ -26,12 +26,12 @@ test "one proof's tiles are verified and used for another, and a tampered tile i
 
 test "no tile is kept if the root check or a parent check fails" with Console = FakeStdout.new() {
   var server = Server.new(size: 600), verified = Tiles()
-  expect fetch_and_verify(server, [Tile { level: 0, index: 0 }], edit verified)
+  expect fetch_and_verify(server, server.head, [Tile { level: 0, index: 0 }], edit verified)
   if each(false, true) { verified.clear() }
   before = copy verified
 
   // With no verified tiles this changes the tile above too, so that only the root check can tell.
   server.tamper_with(entry: 300)
-  expect not fetch_and_verify(server, [Tile { level: 0, index: 1 }], edit verified)
+  expect not fetch_and_verify(server, server.head, [Tile { level: 0, index: 1 }], edit verified)
   expect verified == before
 }
