@@ -326,3 +326,25 @@ test "a client whose head is behind the log can download every tile, and keeps n
   verify_tiles(height, size, wanted, latest_size: size + behind)
   verify_tiles(height, size, wanted, draw_store(height), draw_store(height), size + behind)
 }
+
+// Follows README.md's rule for the copies that the log and the cache gave. Returns the tiles to
+// keep as verified, or none if a check fails.
+fn tiles_to_keep(
+  found: Verification,
+  take tiles: Map<Tile, List<Text>>,
+  head: Str,
+) -> Map<Tile, List<Text>>? {
+  if not found.checks.all(check => passes(check, tiles, head)) { return none }
+  Map.of(
+    found.fetch + found.unverified,
+    one => (one.tile, copy tiles[one.tile].first_items(one.width)),
+  )
+}
+
+test "a copy that's too narrow isn't kept, even if it has the true tile's root" {
+  tile = Tile { level: 0, index: 0 }
+  found = plan_verification_with_cache(8, 512, [tile], _ => Held { unverified: each(0, 256) })
+  var tiles = publish(512, 8)
+  tiles[tile] = leaves(254) + [join("254", "255")]
+  expect tiles_to_keep(found, tiles, root_of(leaves(512))) is none
+}

@@ -1,5 +1,7 @@
 import system { FakeLog, FakeStdout }
 
+with Console = FakeStdout.new()
+
 test "one proof's tiles are verified and used for another, and a tampered tile is rejected" {
   var stdout = FakeStdout.new()
   code = with Console = edit stdout, Log = FakeLog.new() { main() }
@@ -24,7 +26,7 @@ test "one proof's tiles are verified and used for another, and a tampered tile i
   ]
 }
 
-test "no tile is kept if the root check or a parent check fails" with Console = FakeStdout.new() {
+test "no tile is kept if the root check or a parent check fails" {
   var server = Server.new(size: 600), verified = Tiles()
   expect fetch_and_verify(server, server.head, [Tile { level: 0, index: 0 }], edit verified)
   if each(false, true) { verified.clear() }
@@ -34,4 +36,86 @@ test "no tile is kept if the root check or a parent check fails" with Console = 
   server.tamper_with(entry: 300)
   expect not fetch_and_verify(server, server.head, [Tile { level: 0, index: 1 }], edit verified)
   expect verified == before
+}
+
+const first_tile = Tile { level: 0, index: 0 }
+const top_tile = Tile { level: 1, index: 0 }
+
+fn leaves(count: Int) -> List<Hash> { List.filled_by(count, leaf_hash) }
+
+// Returns the lines that were printed since the last call.
+fn take_printed() -> List<Text> {
+  lines: List<Text> = Console.out.utf8_lossy().lines().map(line => "{line}")
+  Console.out.clear()
+  lines
+}
+
+test "a download that's too narrow is rejected, even if it has the true tile's root" {
+  var server = Server.new(size: 512), verified = Tiles()
+  folded = leaves(254) + [node_hash(leaf_hash(254), leaf_hash(255))]
+  expect root_of(folded) == root_of(leaves(256))
+
+  server.send_instead(first_tile, each(folded, [root_of(leaves(256))], []))
+  expect not fetch_and_verify(server, server.head, [first_tile], edit verified)
+  expect take_printed() == ["fetch level 1, tile 0, width 2", "fetch level 0, tile 0, width 256"]
+  expect verified.is_empty()
+
+  server.send_instead(first_tile, leaves(256))
+  expect fetch_and_verify(server, server.head, [first_tile], edit verified)
+  expect verified
+    == Map.of_pairs([(top_tile, leaves(512).chunks(256).map(root_of)), (first_tile, leaves(256))])
+}
+
+test "a partial tile that's one hash short is rejected" {
+  var server = Server.new(size: 100), verified = Tiles()
+  server.send_instead(first_tile, leaves(99))
+  expect not fetch_and_verify(server, server.head, [first_tile], edit verified)
+  expect verified.is_empty()
+}
+
+// Returns a log that has filled its first tile, and its head from when it had 100 entries.
+fn log_ahead_of_head() -> (Server, Head) {
+  var server = Server.new(size: 100)
+  head = server.head
+  server.grow_to(256)
+  (server, head)
+}
+
+fn forged_tile(position: Int) -> List<Hash> {
+  var hashes = leaves(256)
+  hashes[position] = leaf_hash(-1)
+  hashes
+}
+
+test "a client whose head is behind downloads the full tile, and keeps what its head covers" {
+  (server, head) = log_ahead_of_head()
+  var verified = Tiles()
+  expect fetch_and_verify(server, head, [first_tile], edit verified)
+  expect take_printed() == ["fetch level 0, tile 0, width 100, from a download of width 256"]
+  expect verified == Map.of_pairs([(first_tile, leaves(100))])
+
+  check_entry(server, head, 0, edit verified)
+  expect take_printed()
+    == ["have  level 0, tile 0, width 100", "entry 0 is in the log, by a proof of 7 hashes"]
+}
+
+test "a forged hash beyond the head isn't kept, and is rejected under a head that covers it" {
+  var (server, head) = log_ahead_of_head()
+  var verified = Tiles()
+  server.send_instead(first_tile, forged_tile(200))
+  expect fetch_and_verify(server, head, [first_tile], edit verified)
+  expect verified == Map.of_pairs([(first_tile, leaves(100))])
+  _ = take_printed()
+
+  expect not fetch_and_verify(server, server.head, [first_tile], edit verified)
+  expect take_printed() == ["fetch level 1, tile 0, width 1", "fetch level 0, tile 0, width 256"]
+  expect verified == Map.of_pairs([(first_tile, leaves(100))])
+}
+
+test "a wider download is rejected if a hash that the head covers is forged" {
+  var (server, head) = log_ahead_of_head()
+  var verified = Tiles()
+  server.send_instead(first_tile, forged_tile(99))
+  expect not fetch_and_verify(server, head, [first_tile], edit verified)
+  expect verified.is_empty()
 }
