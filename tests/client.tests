@@ -348,3 +348,52 @@ test "a copy that's too narrow isn't kept, even if it has the true tile's root" 
   tiles[tile] = leaves(254) + [join("254", "255")]
   expect tiles_to_keep(found, tiles, root_of(leaves(512))) is none
 }
+
+// Draws what a log or a cache may give for a tile, of any width. Some have the true tile's root.
+fn draw_copy(one: TileCopy, height: Int, size: Int) -> List<Text> {
+  hashes = publish(size, height)[one.tile]
+  var given = match Sim.below(4) {
+    0 => hashes.chunks(2).map(root_of)
+    1 if one.tile.level > 0 => {
+      entries_per_hash = 1 << (one.tile.level * height)
+      start = (one.tile.index << height) * entries_per_hash
+      entries = leaves(size)[start..start + one.width * entries_per_hash]
+      entries.chunks(entries_per_hash / 2).map(root_of)
+    }
+    2 => copy hashes[..Sim.below(hashes.size)]
+    else => hashes + List.filled(Sim.below(2 << height), Text("forged"))
+  }
+
+  if not given.is_empty() and Sim.below(4) == 0 { given[Sim.below(given.size)] = "forged" }
+  given
+}
+
+test "whatever the log and the cache give, only the head's own hashes are kept" (
+  height: SmallHeight,
+  last_entry: SmallSize,
+  behind: SmallSize,
+) {
+  size = last_entry + 1
+  log = publish(size, height)
+  verified = draw_store(height)
+  cache = draw_store(height)
+  wanted = [sim.one_of(log.keys()), sim.one_of(log.keys())]
+  found = plan_verification_with_cache(
+    height,
+    size,
+    wanted,
+    tile => held_in(verified, cache, tile),
+    size + behind,
+  )
+  to_check = found.fetch + found.unverified
+  true_tiles = Map.of(to_check, one => (one.tile, log[one.tile]))
+
+  for one in to_check {
+    var tiles = copy true_tiles
+    load(edit tiles, found.verified, verified)
+    tiles[one.tile] = draw_copy(one, height, size)
+    is_true = tiles[one.tile].starts_with(log[one.tile])
+    expect tiles_to_keep(found, tiles, root_of(leaves(size)))
+      == if is_true { some(true_tiles) } else { none }
+  }
+}

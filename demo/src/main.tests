@@ -1,3 +1,4 @@
+import sim
 import system { FakeLog, FakeStdout }
 
 with Console = FakeStdout.new()
@@ -118,4 +119,57 @@ test "a wider download is rejected if a hash that the head covers is forged" {
   server.send_instead(first_tile, forged_tile(99))
   expect not fetch_and_verify(server, head, [first_tile], edit verified)
   expect verified.is_empty()
+}
+
+// Returns a tile of level 0 or 1 as it is in the tree of this size.
+fn true_tile(tile: Tile, size: Int) -> List<Hash> {
+  row = if tile.level == 0 {
+    leaves(size)
+  } else {
+    leaves(size - size % 256).chunks(256).map(root_of)
+  }
+
+  copy row[tile.index * 256..].first_items(256)
+}
+
+// Draws a reply of any width. Some have the true tile's root.
+fn draw_reply(hashes: [Hash]) -> List<Hash> {
+  var reply = match Sim.below(4) {
+    0 => hashes.chunks(2).map(root_of)
+    1 => copy hashes[..Sim.below(hashes.size)]
+    else => hashes + List.filled(sim.one_of([0, 1, Sim.below(300)]), leaf_hash(-1))
+  }
+
+  if not reply.is_empty() and Sim.below(4) == 0 { reply[Sim.below(reply.size)] = leaf_hash(-2) }
+  reply
+}
+
+type Growth = Int where 0 <= it <= 300
+
+test "whatever a growing log sends, only the head's own hashes are kept" (
+  first: Growth,
+  second: Growth,
+  third: Growth,
+) {
+  var server = Server.new(size: 1 + first), verified = Tiles()
+  for growth in [second, third, 0] {
+    head = server.head
+    server.grow_to(head.size + growth)
+    wanted = [Tile { level: 0, index: Sim.below(head.size.ceil_div(256)) }]
+    needed = plan_verification(8, head.size, wanted, tile => held_in(verified, tile)).fetch
+    if needed.is_empty() { continue }
+
+    tile = sim.one_of(needed).tile
+    reply = draw_reply(true_tile(tile, head.size))
+    is_true = reply.starts_with(true_tile(tile, head.size))
+    var expected = copy verified
+    if is_true {
+      for one in needed { expected[one.tile] = true_tile(one.tile, head.size) }
+    }
+
+    var sender = copy server
+    sender.send_instead(tile, reply)
+    expect fetch_and_verify(sender, head, wanted, edit verified) == is_true
+    expect verified == expected
+  }
 }
