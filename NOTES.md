@@ -27,6 +27,10 @@ Of both:
 14. I'm never told to download a partial tile that's full at the latest size that I gave.
 15. The latest size only changes the widths to download. A tile to fetch is still listed at its width at the size that I asked about, since the checks cover no more of it (rule 6).
 
+Of README.md and the demo:
+
+16. If I do as README.md says, or as the demo does, no hash that a check didn't cover is ever kept as verified, however many hashes the log or my cache gives me.
+
 ## Other rules
 - Consistency from size 0 needs no hashes and no tiles, since the empty tree is a prefix of every tree.
 - A proof's plan leaves out the hashes that the client already has: the entry's own in an inclusion proof, and the old root in a consistency proof.

@@ -25,7 +25,7 @@ That prints:
     level 1, tile 1, width 17
     level 0, tile 273, width 112
 
-The program in demo/ goes on to verify those tiles, read the proof out of them, use them again for another proof, and reject a tampered tile. It's a project of its own, so run `stet add .. logs/tile_planner` there, and then `stet run`.
+The program in demo/ goes on to verify those tiles, read the proof out of them, use them again for another proof, and reject a tampered tile. It also shows a client whose head is behind a log that deletes the partial copies of full tiles. It's a project of its own, so run `stet add .. logs/tile_planner` there, and then `stet run`.
 
 | Call | What counts as held |
 |-|-|
@@ -96,7 +96,13 @@ Both calls fail with a `PlanError` for a bad height, then for a negative size, a
 | `verified` | The verified tiles that are wanted or that the checks read, each with the width that your lookup gave |
 | `checks` | First `:root(hash)`, if a partial tile has to be checked: the hash, which has parts as a proof's does, must equal the head's root. Then `:parent(tile, parent, position)` for each full tile to check: the root of its hashes must equal that hash of its parent |
 
-Read each tile only from the copy that's listed. If every check passes, the tiles in `fetch` and `unverified` are verified up to their listed widths, and no further, so cut a wider copy down before you keep it. If one fails, keep none of them. `fetch_and_verify` in demo/src/main.stet does this for fetched tiles.
+Read each tile only from the copy that's listed. The log or your cache may give you any number of hashes, so **follow this rule for every copy that's to be checked,** which is each `one` in `fetch` and in `unverified`:
+
+1. **If it's narrower than `one.width`, that counts as a failed check.** Fewer hashes can have the same root as the true ones.
+2. **If it's wider, cut it to its first `one.width` hashes before the checks.** They vouch for no others.
+3. If every check then passes, keep as verified just the hashes that you checked, and not the download or the cache's file that they came from. If one fails, keep none of these tiles.
+
+`fetch_and_verify` in demo/src/main.stet does this for fetched tiles, and a cached copy needs the same steps.
 
 100,000 wanted tiles take about 0.2 seconds at height 8. At height 1, where they can need 4.7 million tiles, they take about 2 seconds and 830 MB.
 
@@ -123,7 +129,7 @@ The log has filled the last tile, so this prints:
 
 `download_width(one)` is 2^height if the tile is full at the latest size, and otherwise it's `one.width`. A `Plan` and a `Verification` both have it, and both list in `filled` the tiles for which it's more than `one.width`, at their full width. The rest of the plan is the same as without a latest size, including the widths in `fetch`.
 
-**Verifying a download only covers its first `one.width` hashes, so cut it down to those before you keep it as verified.** The others are newer than your head, and the log could have sent anything there.
+**The [rule for a copy that's to be checked](#verifying-tiles) goes by `one.width`, and not by the width that you asked for.** Reject a download that's narrower than that, and cut a wider one down to it before the checks. Its other hashes are newer than your head, and the log could have sent anything there.
 
 A latest size below the size that you asked about (the newer one, for consistency) is refused as `:bad_sizes(size, latest_size)`, even if no tile is needed. That comes after the other refusals of arguments, and before the lookup is called.
 
@@ -179,13 +185,14 @@ To prove a rule for your own program, put a claim on your function that calls th
 ## What's only tested
 - The RFC's own examples come out right, and proofs that are built from a plan's tiles pass the verification algorithms of RFC 9162, in trees of up to about 100 entries.
 - True tiles pass every check, and changing any listed hash of a fetched or unverified tile fails one, in trees of up to about 100 entries.
+- A client that follows the rule for a copy that's to be checked keeps just the head's own hashes, however many the log or the cache gives it, in trees of up to about 100 entries. So does the demo, with real hashes and a growing log of up to about 900.
 - Plans to verify tiles match a slow model of the rules, in trees of any size, whatever the order and repeats of the wanted tiles.
 - A latest size changes nothing in a plan but `filled` and the widths to download. A client can download every tile from a log that deletes partial ones, and still build its proof or make its checks, in trees of up to about 100 entries.
 - The lookup is called once for each needed tile, and for no other. A plan follows the answers of a lookup that uses a port, even if those change from call to call.
 - Each refusal has the right case, numbers and message, the refusals come in the right order, and a lookup's own failure is the one that reaches the caller.
 
 test/users.py adds the package to a new project, and tests these there:
-- It adds with no warning of an unproved guard and needs no grants, the examples above print what's shown, and the demo passes its test.
+- It adds with no warning of an unproved guard and needs no grants, the examples above print what's shown, and the demo passes its tests.
 - `plan_trusting_cache` is listed as an opt-out, a program can ban it, and a restricted folder needs a grant to call it. The function behind it can't be called directly. A program that bans it can still call `plan_verification_with_cache`.
 - A lookup that reads a file works, and one that writes a file or changes a variable doesn't compile.
 

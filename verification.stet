@@ -17,6 +17,8 @@ pub type Check =
 
 // Each tile that's needed is in just one of the lists. A verified one has the width that the lookup
 // gave. The others have their widths at the head's size, and are verified once every check passes.
+// A copy of one of those that's narrower than it's listed counts as a failed check, and a wider one
+// has to be cut to its listed width before the checks.
 pub data Verification {
   checks: List<Check> = [],
   fetch: List<TileCopy> = [],
@@ -27,7 +29,7 @@ pub data Verification {
 }
 
 // Returns the width at which to ask the log for one of the tiles in fetch. The checks only cover
-// its listed width, so cut a wider download down to that before keeping it as verified.
+// its listed width, so before making them, reject a narrower download and cut a wider one down.
 pub fn Verification.download_width(self, one: TileCopy) -> Count { width_to_download(one, @filled) }
 
 // How many of a tile's hashes are needed so far, and what the lookup said about it.

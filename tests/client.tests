@@ -334,11 +334,14 @@ fn tiles_to_keep(
   take tiles: Map<Tile, List<Text>>,
   head: Str,
 ) -> Map<Tile, List<Text>>? {
+  to_check = found.fetch + found.unverified
+  for one in to_check {
+    if tiles[one.tile].size < one.width { return none }
+    tiles[one.tile].truncate(one.width)
+  }
+
   if not found.checks.all(check => passes(check, tiles, head)) { return none }
-  Map.of(
-    found.fetch + found.unverified,
-    one => (one.tile, copy tiles[one.tile].first_items(one.width)),
-  )
+  Map.of(to_check, one => (one.tile, tiles[one.tile]))
 }
 
 test "a copy that's too narrow isn't kept, even if it has the true tile's root" {

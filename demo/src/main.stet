@@ -7,6 +7,11 @@ import ./log { Hash, Head, Server, leaf_hash, node_hash, root_of, tile_height }
 type Tiles = Map<Tile, List<Hash>>
 
 fn main() {
+  check_with_the_latest_head()
+  check_with_an_older_head()
+}
+
+fn check_with_the_latest_head() {
   var server = Server.new(size: 70_000)
   head = server.head
 
@@ -18,6 +23,17 @@ fn main() {
 
   server.tamper_with(entry: 3001)
   check_entry(server, head, 3000, edit verified)
+}
+
+// The log fills the tile that's partial under the client's head, and deletes its partial copies.
+fn check_with_an_older_head() {
+  var server = Server.new(size: 100)
+  head = server.head
+  server.grow_to(256)
+  Console.print("another log has {server.head.size} entries, and our head of it has {head.size}")
+
+  var verified = Tiles()
+  check_entry(server, head, 0, edit verified)
 }
 
 fn check_entry(server: Server, head: Head, entry: Int, edit verified: Tiles) {
@@ -42,21 +58,32 @@ fn check_entry(server: Server, head: Head, entry: Int, edit verified: Tiles) {
 // Adds the wanted tiles to the verified ones, along with any that it takes to verify them. Returns
 // false, and adds none, if a check fails.
 fn fetch_and_verify(server: Server, head: Head, wanted: [Tile], edit verified: Tiles) -> Bool {
-  plan = plan_verification(tile_height, head.size, wanted, tile => held_in(verified, tile))
+  // The log may have deleted partial tiles since it signed our head. Its latest size only changes
+  // the widths to download.
+  latest_size = server.head.size
+  plan =
+    plan_verification(tile_height, head.size, wanted, tile => held_in(verified, tile), latest_size)
 
   var tiles = Map.of(plan.verified, held => (held.tile, verified[held.tile]))
   for one in plan.fetch {
-    Console.print("fetch {describe(one)}")
-    hashes = server.fetch(one)
-
-    // The checks only vouch for the listed width, and any more hashes would be kept unchecked.
-    if hashes.size != one.width { return false }
-    tiles[one.tile] = hashes
+    width = plan.download_width(one)
+    source = if width > one.width { ", from a download of width {width}" } else { "" }
+    Console.print("fetch {describe(one)}{source}")
+    download = server.fetch(TileCopy { tile: one.tile, width })
+    tiles[one.tile] = cut_to_listed_width(download, one) else return false
   }
 
   if not plan.checks.all(check => passes(check, tiles, head.root)) { return false }
   for one in plan.fetch { verified[one.tile] = tiles[one.tile] }
   true
+}
+
+// Every copy that's to be checked has to go through this first, whether it's from the log or from a
+// cache. The checks only vouch for the listed width: any more hashes would be kept unchecked, and
+// fewer can have the true tile's root, so a narrower copy gives none and counts as a failed check.
+fn cut_to_listed_width(hashes: [Hash], listed: TileCopy) -> List<Hash>? {
+  if hashes.size < listed.width { return none }
+  copy hashes[..listed.width]
 }
 
 fn passes(check: Check, tiles: Tiles, head_root: Hash) -> Bool {

@@ -3,7 +3,7 @@ import system { FakeLog, FakeStdout }
 
 with Console = FakeStdout.new()
 
-test "one proof's tiles are verified and used for another, and a tampered tile is rejected" {
+test "tiles are verified and used again, a tampered one is rejected, and an older head is served" {
   var stdout = FakeStdout.new()
   code = with Console = edit stdout, Log = FakeLog.new() { main() }
   expect code == 0
@@ -24,6 +24,9 @@ test "one proof's tiles are verified and used for another, and a tampered tile i
     "have  level 0, tile 273, width 112",
     "fetch level 0, tile 11, width 256",
     "entry 3000 can't be checked, since the server's tiles don't match its head",
+    "another log has 256 entries, and our head of it has 100",
+    "fetch level 0, tile 0, width 100, from a download of width 256",
+    "entry 0 is in the log, by a proof of 7 hashes",
   ]
 }
 
