@@ -293,3 +293,18 @@ test "a bad height or request is refused before a bad latest size" {
   expect refusal(2, :inclusion(27, 27), never_asked, latest_size: 26) == :no_such_entry(27, 27)
   expect refusal(2, :consistency(28, 27), never_asked, latest_size: 26) == :bad_sizes(28, 27)
 }
+
+fn message(height: Int, request: Request, latest_size: Int?) -> Text {
+  "{refusal(height, request, never_asked, latest_size) else panic("there was no refusal")}"
+}
+
+test "a latest size that's too small isn't reported as a log that shrank" {
+  request = each(Request.inclusion(0, 27), Request.consistency(5, 27), Request.consistency(27, 27))
+  expect message(2, request, 26) == "the latest size has to be at least 27, and not 26"
+  expect message(2, :consistency(0, 0), -1) == "the latest size has to be at least 0, and not -1"
+}
+
+test "a log that shrank is reported as one, whatever the latest size" {
+  latest_size: Int? = each(none, 25, 64)
+  expect message(2, :consistency(27, 26), latest_size) == "a tree can't grow from size 27 to 26"
+}

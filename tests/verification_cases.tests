@@ -244,3 +244,9 @@ test "a bad height, size or wanted tile is refused before a bad latest size" {
 test "a tile that only exists at the latest size can't be wanted" {
   expect refusal(2, 27, [tile(0, 7)], latest_size: 64) == :no_such_tile(tile(0, 7), 27)
 }
+
+test "a latest size that's too small isn't reported as a log that shrank" {
+  wanted: List<Tile> = each([tile(0, 4)], [])
+  expect refusal(2, 27, wanted, latest_size: 26) is some(error)
+    and "{error}" == "the latest size has to be at least 27, and not 26"
+}
