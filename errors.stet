@@ -9,6 +9,7 @@ pub type PlanError =
   | bad_held_width(tile: Tile, width: Int)
   | negative_size(size: Int)
   | no_such_tile(tile: Tile, size: Int)
+  | latest_size_too_small(size: Int, latest_size: Int)
 
 PlanError is Shown {
   fn text(self) -> Text {
@@ -21,6 +22,8 @@ PlanError is Shown {
       :negative_size(size) => "a tree can't have size {size}"
       :no_such_tile(tile, size) =>
         "a tree of size {size} has no tile {tile.index} of level {tile.level}"
+      :latest_size_too_small(size, latest_size) =>
+        "the latest size has to be at least {size}, and not {latest_size}"
     }
   }
 }

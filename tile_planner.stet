@@ -68,6 +68,17 @@ pub fn plan<E>(
     succeeds
   }
 
+  // A refusal's kind tells a latest size that's too small from a request that's impossible.
+  claim if can_plan(height, request, none)
+      and latest_size is some(latest)
+      and latest < request.size() {
+    fails PlanError(:latest_size_too_small(request.size(), latest))
+  }
+
+  claim if 1 <= height <= 62 and not request.is_valid() {
+    fails PlanError(:no_such_entry(_, _) | :bad_sizes(_, _))
+  }
+
   make_plan(height, request, tile => Held { verified: held(tile).verified }, latest_size)
 }
 
@@ -98,6 +109,17 @@ pub restricted fn plan_trusting_cache<E>(
     if request.needs(tile, height) { held(tile) returns answer and answer.widest() <= 1 << height }
   } {
     succeeds
+  }
+
+  // A refusal's kind tells a latest size that's too small from a request that's impossible.
+  claim if can_plan(height, request, none)
+      and latest_size is some(latest)
+      and latest < request.size() {
+    fails PlanError(:latest_size_too_small(request.size(), latest))
+  }
+
+  claim if 1 <= height <= 62 and not request.is_valid() {
+    fails PlanError(:no_such_entry(_, _) | :bad_sizes(_, _))
   }
 
   make_plan(height, request, held, latest_size)
@@ -139,6 +161,15 @@ pub fn plan_verification<E>(
         }
       } {
     succeeds
+  }
+
+  // A refusal's kind tells a latest size that's too small from a request that's impossible.
+  claim if can_verify(wanted, size, height) and latest_size is some(latest) and latest < size {
+    fails PlanError(:latest_size_too_small(size, latest))
+  }
+
+  claim if 1 <= height <= 62 and not can_verify(wanted, size, height) {
+    fails PlanError(:negative_size(_) | :no_such_tile(_, _))
   }
 
   make_verification(
@@ -191,6 +222,15 @@ pub fn plan_verification_with_cache<E>(
         }
       } {
     succeeds
+  }
+
+  // A refusal's kind tells a latest size that's too small from a request that's impossible.
+  claim if can_verify(wanted, size, height) and latest_size is some(latest) and latest < size {
+    fails PlanError(:latest_size_too_small(size, latest))
+  }
+
+  claim if 1 <= height <= 62 and not can_verify(wanted, size, height) {
+    fails PlanError(:negative_size(_) | :no_such_tile(_, _))
   }
 
   make_verification(height, size, wanted, held, latest_size)
