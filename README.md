@@ -131,7 +131,7 @@ The log has filled the last tile, so this prints:
 
 **The [rule for a copy that's to be checked](#verifying-tiles) goes by `one.width`, and not by the width that you asked for.** Reject a download that's narrower than that, and cut a wider one down to it before the checks. Its other hashes are newer than your head, and the log could have sent anything there.
 
-A latest size below the size that you asked about (the newer one, for consistency) is refused as `:bad_sizes(size, latest_size)`, even if no tile is needed. That comes after the other refusals of arguments, and before the lookup is called.
+A latest size below the size that you asked about (the newer one, for consistency) is refused as `:latest_size_too_small(size, latest_size)`, even if no tile is needed. That comes after the other refusals of arguments, and before the lookup is called. A consistency request whose own sizes are impossible, as for a log that shrank, is refused as `:bad_sizes(old_size, new_size)`, whatever the latest size.
 
 ## What's proved
 These hold for all arguments, as long as your lookup doesn't read files, log or use any other port. For one that does, see [where the proofs stop](#where-the-proofs-stop). The planner's own code can't panic or loop forever.
@@ -163,6 +163,7 @@ Of a plan to verify tiles:
 
 Of both:
 - The points above hold whatever latest size you give, and there's no plan if it's below the size that you asked about.
+- If the other arguments are good, such a latest size is refused as `:latest_size_too_small`, with both sizes. At a good height, an impossible request, size or wanted tile always gets another kind of refusal, whatever the latest size.
 - A tile to fetch is downloaded at full width if it's full at the latest size, and otherwise at its listed width. With no latest size, or an equal one, `filled` is empty.
 - No download is of a partial tile that's full at the latest size. Each has the width that its tile has at the size that you asked about or at the latest one, and is at least as wide as it's listed.
 

@@ -174,7 +174,7 @@ pub fn look_up<E>(tile: Tile, height: Height, held: readonly fn(Tile) -> Held fa
 // caller gave no other.
 pub fn checked_latest_size(size: Int, latest_size: Int?) -> Int fails PlanError {
   latest = latest_size else size
-  if latest < size { fail :bad_sizes(old_size: size, new_size: latest) }
+  if latest < size { fail :latest_size_too_small(size, latest) }
   latest
 }
 

@@ -284,8 +284,9 @@ test "equal sizes need no tiles, however far the log has grown" {
 test "a latest size below the requested one is refused, even if no tile is needed" {
   request = each(Request.inclusion(0, 27), Request.consistency(5, 27), Request.consistency(27, 27))
   latest_size = each(26, 0, Int.min_value())
-  expect refusal(2, request, never_asked, latest_size) == :bad_sizes(27, latest_size)
-  expect refusal(2, :consistency(0, 0), never_asked, latest_size: -1) == :bad_sizes(0, -1)
+  expect refusal(2, request, never_asked, latest_size) == :latest_size_too_small(27, latest_size)
+  expect refusal(2, :consistency(0, 0), never_asked, latest_size: -1)
+    == :latest_size_too_small(0, -1)
 }
 
 test "a bad height or request is refused before a bad latest size" {

@@ -231,8 +231,8 @@ test "so does a cached copy that has its tile's width at the head's size" {
 
 test "a latest size below the head's is refused, even with nothing wanted" {
   latest_size = each(26, 0, Int.min_value())
-  expect refusal(2, 27, [], latest_size) == :bad_sizes(27, latest_size)
-  expect refusal(2, 27, [tile(0, 4)], latest_size) == :bad_sizes(27, latest_size)
+  expect refusal(2, 27, [], latest_size) == :latest_size_too_small(27, latest_size)
+  expect refusal(2, 27, [tile(0, 4)], latest_size) == :latest_size_too_small(27, latest_size)
 }
 
 test "a bad height, size or wanted tile is refused before a bad latest size" {
