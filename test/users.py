@@ -106,6 +106,18 @@ class UserProject(unittest.TestCase):
         self.write("src/main.stet", readme_block(after="at the plan's `download_width`:"))
         self.assertEqual(self.passes("run"), readme_block(after="so this prints:"))
 
+    def test_the_readme_example_turns_down_a_tile_that_cannot_be_named(self):
+        self.write("src/main.stet", readme_block(after="with `Level.of` and `Count.of`:"))
+        printed = self.passes("run")
+        self.assertEqual(printed, readme_block(after="and prints:"))
+        self.assertEqual(printed.splitlines(), [
+            "63/0: no tile has those numbers",
+            "-1/0: no tile has those numbers",
+            "0/-1: no tile has those numbers",
+            "62/0: a tree of size 1000 has no tile 0 of level 62",
+            "0/1: fetch 1/0:3 0/1:256 0/3:232",
+        ])
+
     def test_the_package_needs_no_grants(self):
         self.write("src/main.stet", EXAMPLE)
         self.assertIn("`logs/tile_planner` only computes.", self.passes("needs"))
