@@ -4,6 +4,7 @@
 `stet test --scripts` runs this in the package's folder.
 """
 
+import json
 import re
 import shutil
 import subprocess
@@ -24,6 +25,12 @@ def readme_block(after):
     readme = (PACKAGE / "README.md").read_text()
     block = re.search(re.escape(after) + r".*\n\n((?:    .*\n|\n)+)", readme)[1]
     return textwrap.dedent(block).rstrip() + "\n"
+
+
+def readme_blocks():
+    """Returns all of the README's indented blocks."""
+    readme = (PACKAGE / "README.md").read_text()
+    return [textwrap.dedent(block) for block in re.findall(r"(?m)^    .*\n(?:    .*\n|\n)*", readme)]
 
 
 EXAMPLE = readme_block(after="`stet add FOLDER logs/tile_planner`")
@@ -117,6 +124,35 @@ class UserProject(unittest.TestCase):
             "62/0: a tree of size 1000 has no tile 0 of level 62",
             "0/1: fetch 1/0:3 0/1:256 0/3:232",
         ])
+
+    # Users copy the examples, and then give them numbers from outside.
+    def test_no_readme_example_has_a_guard_that_could_stop_it(self):
+        programs = [block for block in readme_blocks() if "fn main" in block]
+        self.assertTrue(programs)
+        for source in programs:
+            with self.subTest(imports=source.splitlines()[0]):
+                self.write("src/main.stet", source)
+                guards = json.loads(self.passes("check", "-v", "--json"))["guards"]
+                self.assertEqual([one for one in guards if not one["proved"]], [])
+
+    def test_the_limits_are_those_that_the_readme_gives(self):
+        self.write("src/main.stet", readme_block(after="with `Level.of` and `Count.of`:"))
+        self.write("src/main.tests", """
+            import logs/tile_planner { Held }
+
+            test "a tile is turned down exactly if it's out of range" (level: Int, index: Int) {
+              for (l, i) in [(level, index), (level % 65, index), (62, index), (63, index)] {
+                is_in_range = 0 <= l <= 62 and i >= 0
+                expect tile_of(l, i) == if is_in_range { some(Tile { level: l, index: i }) } else { none }
+              }
+            }
+
+            test "a width can be held unless it's negative" (width: Int) {
+              held = Count.of(width).map(count => Held { verified: count, unverified: count })
+              expect (held is none) == (width < 0)
+            }
+        """)
+        self.passes("test", "--thorough")
 
     def test_the_package_needs_no_grants(self):
         self.write("src/main.stet", EXAMPLE)
