@@ -4,11 +4,11 @@ Works out which tiles of an append-only log's hash tree a client has to fetch to
 ## Using it
 Add this folder to your project with `stet add FOLDER logs/tile_planner`. It needs no grants.
 
-    import logs/tile_planner { Held, Tile, plan }
+    import logs/tile_planner { Count, Held, Tile, plan }
 
     fn main() {
       // How many hashes the client has of each tile that it checked against a signed tree head.
-      verified = Map.of_pairs([(Tile { level: 1, index: 0 }, 256)])
+      verified: Map<Tile, Count> = Map.of_pairs([(Tile { level: 1, index: 0 }, 256)])
 
       found = plan(8, :inclusion(entry: 1000, size: 70_000), tile => {
         Held { verified: verified.get(tile) else 0 }
@@ -36,6 +36,7 @@ The program in demo/ goes on to verify those tiles, read the proof out of them, 
 - `height` is from 1 to 62. A full tile is 2^height hashes wide.
 - `request` is `:inclusion(entry, size)` or `:consistency(old_size, new_size)`. Entries are numbered from 0.
 - `held` takes a `Tile` and returns `Held { verified, unverified }`, the widths in hashes of your copies of it, which are 0 by default. It may read files, log and fail, but can't change anything. The planner takes its word for what's verified.
+- A tile's level and index, and a held width, have limits, so test [numbers from outside](#numbers-from-outside) before you use them.
 - Each call also takes an optional `latest_size`, for [when the log is ahead of your head](#when-the-log-is-ahead-of-your-head).
 
 A call fails with a `PlanError` if the height or the request is impossible, or if a needed tile's held width is more than 2^height. `plan` only looks at the verified width, and `plan_trusting_cache` at both. Otherwise it returns a `Plan`:
@@ -133,6 +134,41 @@ The log has filled the last tile, so this prints:
 
 A latest size below the size that you asked about (the newer one, for consistency) is refused as `:latest_size_too_small(size, latest_size)`, even if no tile is needed. That comes after the other refusals of arguments, and before the lookup is called. A consistency request whose own sizes are impossible, as for a log that shrank, is refused as `:bad_sizes(old_size, new_size)`, whatever the latest size.
 
+## Numbers from outside
+| Number | Its type | Its limits |
+|-|-|-|
+| A `Tile`'s `level` | `Level` | From 0 to 62 |
+| A `Tile`'s `index` | `Count` | From 0 to 2^63 - 1, the largest Int |
+| A `Held`'s `verified` and `unverified` widths | `Count` | The same. The planner refuses one that's more than 2^height, if your call looks at it |
+
+**Building a `Tile` or a `Held` with a number outside those limits panics, before the planner can refuse it.** Heights, sizes and entries can be any Int, and a bad one is refused. So test a held width from outside with `Count.of`, which gives none for a negative one, and a tile's numbers with `Level.of` and `Count.of`:
+
+    import logs/tile_planner { Count, Level, Tile, plan_verification }
+
+    fn tile_of(level: Int, index: Int) -> Tile? {
+      Tile { level: try Level.of(level), index: try Count.of(index) }
+    }
+
+    fn answer(level: Int, index: Int) -> Text {
+      tile = tile_of(level, index) else return "no tile has those numbers"
+      found = plan_verification(8, 1000, [tile]) catch e { return "{e}" }
+      "fetch " + found.fetch.map(one => "{one.tile.level}/{one.tile.index}:{one.width}").join(" ")
+    }
+
+    fn main() {
+      for (level, index) in [(63, 0), (-1, 0), (0, -1), (62, 0), (0, 1)] {
+        Console.print("{level}/{index}: {answer(level, index)}")
+      }
+    }
+
+It turns down the first three itself, and prints:
+
+    63/0: no tile has those numbers
+    -1/0: no tile has those numbers
+    0/-1: no tile has those numbers
+    62/0: a tree of size 1000 has no tile 0 of level 62
+    0/1: fetch 1/0:3 0/1:256 0/3:232
+
 ## What's proved
 These hold for all arguments, as long as your lookup doesn't read files, log or use any other port. For one that does, see [where the proofs stop](#where-the-proofs-stop). The planner's own code can't panic or loop forever.
 
@@ -194,6 +230,7 @@ To prove a rule for your own program, put a claim on your function that calls th
 
 test/users.py adds the package to a new project, and tests these there:
 - It adds with no warning of an unproved guard and needs no grants, the examples above print what's shown, and the demo passes its tests.
+- The examples have no guard that a number could fail, and a tile's numbers and a held width have the limits given above.
 - `plan_trusting_cache` is listed as an opt-out, a program can ban it, and a restricted folder needs a grant to call it. The function behind it can't be called directly. A program that bans it can still call `plan_verification_with_cache`.
 - A lookup that reads a file works, and one that writes a file or changes a variable doesn't compile.
 

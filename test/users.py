@@ -30,7 +30,8 @@ def readme_block(after):
 def readme_blocks():
     """Returns all of the README's indented blocks."""
     readme = (PACKAGE / "README.md").read_text()
-    return [textwrap.dedent(block) for block in re.findall(r"(?m)^    .*\n(?:    .*\n|\n)*", readme)]
+    blocks = re.findall(r"(?m)^    .*\n(?:    .*\n|\n)*", readme)
+    return [textwrap.dedent(block) for block in blocks]
 
 
 EXAMPLE = readme_block(after="`stet add FOLDER logs/tile_planner`")
@@ -141,9 +142,10 @@ class UserProject(unittest.TestCase):
             import logs/tile_planner { Held }
 
             test "a tile is turned down exactly if it's out of range" (level: Int, index: Int) {
-              for (l, i) in [(level, index), (level % 65, index), (62, index), (63, index)] {
-                is_in_range = 0 <= l <= 62 and i >= 0
-                expect tile_of(l, i) == if is_in_range { some(Tile { level: l, index: i }) } else { none }
+              for one in [level, level % 65, 62, 63] {
+                tile = tile_of(one, index)
+                expect (tile is not none) == (0 <= one <= 62 and index >= 0)
+                if tile is some(named) { expect (named.level, named.index) == (one, index) }
               }
             }
 
