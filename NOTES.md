@@ -27,10 +27,11 @@ Of both:
 14. I'm never told to download a partial tile that's full at the latest size that I gave.
 15. The latest size only changes the widths to download. A tile to fetch is still listed at its width at the size that I asked about, since the checks cover no more of it (rule 6).
 16. From a refusal's kind alone, I can tell a latest size that's too small from a request whose own sizes are impossible.
+17. A program that promises never to panic or hang can make all four calls. Every change has to pass the check of that, however long it takes.
 
 Of README.md and the demo:
 
-17. If I do as README.md says, or as the demo does, no hash that a check didn't cover is ever kept as verified, however many hashes the log or my cache gives me.
+18. If I do as README.md says, or as the demo does, no hash that a check didn't cover is ever kept as verified, however many hashes the log or my cache gives me.
 
 ## Other rules
 - Consistency from size 0 needs no hashes and no tiles, since the empty tree is a prefix of every tree.

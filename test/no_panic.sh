@@ -2,7 +2,7 @@
 # Checks that a program that must not panic or hang can make every call. A user's `must not panic`
 # covers the package too, but can't use its `proved require` lines.
 #
-# Run it in the package's folder. It takes about a minute.
+# It can take a minute, but the owner wants every change to pass it, so don't move it to slow/.
 
 set -eu
 package=$PWD
