@@ -38,6 +38,8 @@ Of README.md and the demo:
 - A proof's plan leaves out the hashes that the client already has: the entry's own in an inclusion proof, and the old root in a consistency proof.
 - A held tile doesn't stand in for its hash in the tile above. At height 8, a client that holds both leaf tiles of a tree of 512 entries is still told to fetch the tile above them.
 - A proof's plan has no tiles that only verify others.
+- A plan doesn't compare a fetched tile with the verified copy that it replaces, so tiles that were verified under two heads only agree if the client has checked that the heads are consistent.
+- A plan may gain fields, so a program that takes one apart without `..` may have to change.
 - A held copy from a smaller or a larger tree counts if it has all the hashes that are needed from that tile. Otherwise the tile is fetched, and all of them are read from the new copy.
 - To verify tiles, a wanted tile is needed whole, and the tile above a checked one is needed up to that one's hash. The root check needs every partial tile whole, and is only made if one of them has to be checked.
 - An unverified copy can only be checked in place of a fetched one if it has the tile's whole width at that size, even if less of it is needed.
