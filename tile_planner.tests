@@ -309,3 +309,30 @@ test "a log that shrank is reported as one, whatever the latest size" {
   latest_size: Int? = each(none, 25, 64)
   expect message(2, :consistency(27, 26), latest_size) == "a tree can't grow from size 27 to 26"
 }
+
+test "a proof with no hashes needs no tiles, and the lookup isn't asked" {
+  request = each(Request.consistency(0, 27), Request.inclusion(entry: 0, size: 1))
+  expect either_plan(2, request, never_asked) == Plan { proof: [] }
+}
+
+test "held tiles don't stand in for their hashes in the tile above" {
+  store = Map.of_pairs([(tile(0, 0), Held { verified: 256 }), (tile(0, 1), Held { verified: 256 })])
+  found = either_plan(8, :inclusion(entry: 0, size: 512), wanted => held_in(store, wanted))
+  expect found.proof.size == 9
+  expect found.fetch == [copy_of(1, 0, 2)] and found.verified == [copy_of(0, 0, 256)]
+}
+
+test "of two impossible widths, a proof's refusal has the widest that its call looks at" {
+  store = Map.of_pairs([(tile(0, 0), Held { verified: 5, unverified: 7 })])
+  request = Request.inclusion(entry: 0, size: 27)
+  expect plan(2, request, wanted => held_in(store, wanted)) fails PlanError(error)
+    and "{error}" == "tile 0 of level 0 can't hold 5 hashes"
+  expect plan_trusting_cache(2, request, wanted => held_in(store, wanted)) fails PlanError(error)
+    and "{error}" == "tile 0 of level 0 can't hold 7 hashes"
+}
+
+test "a proof's filled tiles are in the order of those to fetch" {
+  found = either_plan(2, :consistency(5, 27), nothing_held, latest_size: 64)
+  expect found.fetch == [copy_of(0, 1, 4), copy_of(1, 0, 4), copy_of(1, 1, 2), copy_of(0, 6, 3)]
+  expect found.filled == [copy_of(1, 1, 4), copy_of(0, 6, 4)]
+}

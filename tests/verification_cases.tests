@@ -250,3 +250,43 @@ test "a latest size that's too small isn't reported as a log that shrank" {
   expect refusal(2, 27, wanted, latest_size: 26) is some(error)
     and "{error}" == "the latest size has to be at least 27, and not 26"
 }
+
+test "the tile of a tree of one entry is checked against the root alone" {
+  expect lines(either_call(2, 1, [tile(0, 0)], _ => Held {})) == ["fetch 0/0:1", "root (0/0, 0, 1)"]
+}
+
+test "a tile that was verified under an older head needs no checks under a newer one" {
+  expect lines(either_call(8, 1100, [tile(0, 2)], of => holding(of, "0/2:256 1/0:3")))
+    == ["verified 0/2:256"]
+}
+
+test "a parent from an older head is replaced if it doesn't reach the tile's hash" {
+  expect lines(either_call(8, 1100, [tile(0, 3)], of => holding(of, "0/2:256 1/0:3"))) == [
+    "fetch 1/0:4 0/3:256 0/4:76",
+    "root (1/0, 0, 4) (0/4, 0, 64) (0/4, 64, 8) (0/4, 72, 4)",
+    "0/3 against 3 of 1/0",
+  ]
+}
+
+test "of two wanted tiles with impossible widths, the refusal names the first" {
+  (first, second) = each((4, 1), (1, 4))
+  wanted = [tile(0, first), tile(0, second)]
+  expect either_call(2, 27, wanted, of => holding(of, "0/1:5 0/4:5")) fails PlanError(error)
+    and "{error}" == "tile {first} of level 0 can't hold 5 hashes"
+}
+
+test "of two impossible widths, a refusal to verify has the widest that its call looks at" {
+  wanted = [tile(0, 0)]
+  held = Held { verified: 5, unverified: 7 }
+  expect plan_verification(2, 27, wanted, _ => held) fails PlanError(error)
+    and "{error}" == "tile 0 of level 0 can't hold 5 hashes"
+  expect plan_verification_with_cache(2, 27, wanted, _ => held) fails PlanError(error)
+    and "{error}" == "tile 0 of level 0 can't hold 7 hashes"
+}
+
+test "the filled tiles of a plan to verify go from the highest level down" {
+  (latest_size, filled) = each((63, "1/1:4 0/6:4"), (64, "2/0:4 1/1:4 0/6:4"))
+  found = either_call(2, 27, [tile(0, 4)], _ => Held {}, latest_size)
+  expect list_text(found.fetch) == "2/0:1 1/1:2 0/4:4 0/6:3"
+  expect list_text(found.filled) == filled
+}
