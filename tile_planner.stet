@@ -7,8 +7,11 @@ must be proved
 must not panic
 must terminate
 
+import ./copies
+import ./downloads { has_reached }
 import ./errors
-import ./plans { can_plan, has_reached, make_plan }
+import ./lookup
+import ./plans { can_plan, make_plan }
 import ./requests
 import ./tiles
 import ./tree
@@ -17,7 +20,7 @@ import ./verification { can_verify, make_verification }
 pub type Check = verification.Check
 pub type Count = tree.Count
 pub type Height = tiles.Height
-pub type Held = plans.Held
+pub type Held = lookup.Held
 pub type Level = tree.Level
 pub type Location = tiles.Location
 pub type Node = tree.Node
@@ -27,7 +30,7 @@ pub type ProofHash = requests.ProofHash
 pub type Request = requests.Request
 pub type Span = tree.Span
 pub type Tile = tiles.Tile
-pub type TileCopy = plans.TileCopy
+pub type TileCopy = copies.TileCopy
 pub type Verification = verification.Verification
 
 // Plans a proof, and counts only verified tiles as held. The lookup is called once for each tile

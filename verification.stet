@@ -2,8 +2,10 @@
 
 part verification_rules, proofs/verification
 
+import ./copies { TileCopy }
+import ./downloads { checked_latest_size, filled_tiles, has_reached, width_to_download }
 import ./errors { PlanError }
-import ./plans { Held, TileCopy, checked_latest_size, filled_tiles, look_up, width_to_download }
+import ./lookup { Held, look_up }
 import ./proofs/root_cover
 import ./requests { ProofHash }
 import ./tiles { Height, Location, Tile }
@@ -69,7 +71,7 @@ pub fn make_verification<E>(
   }
 
   claim if can_verify(wanted, size, height)
-      and plans.has_reached(size, latest_size)
+      and has_reached(size, latest_size)
       and every tile: Tile {
         if tile.has_hashes(1, size, height) {
           held(tile) returns answer and answer.widest() <= 1 << height
@@ -130,7 +132,7 @@ pub fn make_verification<E>(
   proof checks_hold(plan, needs, root, size, tile_height)
   proof lists_only_needed(plan, needs, root, wanted, size, tile_height)
   proof root_is_needed(plan, before_root, needs, root, wanted, size, tile_height)
-  proof plans.downloads_hold(plan.fetch, plan.filled, size, latest, tile_height)
+  proof downloads.downloads_hold(plan.fetch, plan.filled, size, latest, tile_height)
   plan
 }
 

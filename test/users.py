@@ -212,10 +212,11 @@ class UserProject(unittest.TestCase):
     # This function counts unverified tiles too, and isn't restricted.
     def test_make_plan_is_out_of_reach(self):
         self.write("src/main.stet", """
+            import logs/tile_planner { Held }
             import logs/tile_planner/plans
 
             fn main() {
-              _ = plans.make_plan(8, :consistency(3, 7), _ => plans.Held { unverified: 7 }, none)
+              _ = plans.make_plan(8, :consistency(3, 7), _ => Held { unverified: 7 }, none)
             }
         """)
         self.is_refused("not-listed")
