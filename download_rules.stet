@@ -5,6 +5,27 @@ part of downloads
 // There's no latest size, or it's at least this one.
 pub spec fn has_reached(size: Int, latest_size: Int?) -> Bool { (latest_size else size) >= size }
 
+// The latest size is a possible one, and a tile is downloaded at full width if it's full by then.
+// Otherwise it's downloaded at its listed width.
+pub spec fn are_right(listing: Listing, size: Int, latest_size: Int?, height: Int) -> Bool {
+  latest = latest_size else size
+  1 <= height <= 62
+    and latest >= size
+    and (latest > size or listing.filled.is_empty())
+    and every one in listing.fetch {
+      listing.download_width(one)
+        == if one.tile.has_hashes(1 << height, latest, height) { 1 << height } else { one.width }
+    }
+}
+
+// The log still has each download, and none is narrower than its tile is listed.
+pub spec fn are_served(listing: Listing, size: Int, latest_size: Int?, height: Int) -> Bool {
+  1 <= height <= 62 and every one in listing.fetch {
+    listing.download_width(one) >= one.width
+      and one.tile.is_served(listing.download_width(one), size, latest_size else size, height)
+  }
+}
+
 // These are the partial tiles in fetch that are full at the latest size, at their full width.
 pub spec fn are_filled_tiles(
   filled: [TileCopy],

@@ -3,7 +3,7 @@
 
 part download_rules, proofs/downloads
 
-import ./copies { TileCopy }
+import ./copies { Listing, TileCopy }
 import ./errors { PlanError }
 import ./tiles { Height }
 import ./tree { Count }

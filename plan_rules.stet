@@ -12,46 +12,23 @@ pub spec fn Plan.answers(self, request: Request, height: Int) -> Bool {
 
   1 <= height <= 62
     and requests.is_proof_for(@proof, request, height)
-    and (every part in parts_of(@proof) { @has_copy(part.tile, part.end()) })
-    and (every one in @copies() {
+    and (every part in parts_of(@proof) { @listing().has_copy(part.tile, part.end()) })
+    and (every one in @listing().copies() {
       any part in parts_of(@proof) { part.tile == one.tile }
     })
     and (every one in @fetch { one.tile.has_width(one.width, request.size(), height) })
-    and @lists_no_tile_twice()
+    and @listing().has_no_tile_twice()
     and @lists_tiles_in_order()
 }
 
-// The latest size is a possible one, and a tile is downloaded at full width if it's full by then.
-// Otherwise it's downloaded at its listed width.
-pub spec fn Plan.has_right_downloads(
-  self,
-  request: Request,
-  latest_size: Int?,
-  height: Int,
-) -> Bool {
-  size = request.size()
-  latest = latest_size else size
-  1 <= height <= 62
-    and latest >= size
-    and (latest > size or @filled.is_empty())
-    and every one in @fetch {
-      @download_width(one)
-        == if one.tile.has_hashes(1 << height, latest, height) { 1 << height } else { one.width }
-    }
-}
-
-// The log still has each download, and none is narrower than its tile is listed.
+// README.md offers this to users, who can't ask a request for its size.
 pub spec fn Plan.downloads_are_served(
   self,
   request: Request,
   latest_size: Int?,
   height: Int,
 ) -> Bool {
-  size = request.size()
-  1 <= height <= 62 and every one in @fetch {
-    @download_width(one) >= one.width
-      and one.tile.is_served(@download_width(one), size, latest_size else size, height)
-  }
+  downloads.are_served(@listing(), request.size(), latest_size, height)
 }
 
 // A verified copy comes first, then an unverified one, and a tile is fetched if neither is enough.
@@ -69,18 +46,12 @@ pub spec fn Plan.uses_best_copies<E>(self, held: fn(Tile) -> Held fails E) -> Bo
     }
 }
 
-pub spec fn Plan.copies(self) -> [TileCopy] { @fetch + @verified + @unverified }
-
-pub spec fn Plan.has_copy(self, tile: Tile, width: Int) -> Bool {
-  any one in @copies() { one.tile == tile and one.width >= width }
+pub spec fn Plan.listing(self) -> Listing {
+  Listing { fetch: @fetch, verified: @verified, unverified: @unverified, filled: @filled }
 }
 
 pub spec fn Plan.needs_more(self, tile: Tile, width: Int) -> Bool {
   any part in parts_of(@proof) { part.tile == tile and part.end() > width }
-}
-
-pub spec fn Plan.lists_no_tile_twice(self) -> Bool {
-  every tile: Tile { @times_listed(tile) <= 1 }
 }
 
 // Each list has its tiles in the order in which the proof first needs them.
@@ -91,9 +62,3 @@ pub spec fn Plan.lists_tiles_in_order(self) -> Bool {
 }
 
 pub spec fn tiles_of(copies: [TileCopy]) -> [Tile] { copies.map(one => one.tile) }
-
-pub spec fn Plan.times_listed(self, tile: Tile) -> Int {
-  @fetch.count(one => one.tile == tile)
-    + @verified.count(one => one.tile == tile)
-    + @unverified.count(one => one.tile == tile)
-}

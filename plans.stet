@@ -2,7 +2,7 @@
 
 part plan_rules
 
-import ./copies { TileCopy }
+import ./copies { Listing, TileCopy }
 import ./downloads { checked_latest_size, filled_tiles, has_reached, width_to_download }
 import ./errors { PlanError }
 import ./lookup { Held, look_up }
@@ -22,7 +22,11 @@ pub data Plan {
 }
 
 // Returns the width at which to ask the log for one of the tiles in fetch.
-pub fn Plan.download_width(self, one: TileCopy) -> Count { width_to_download(one, @filled) }
+pub fn Plan.download_width(self, one: TileCopy) -> Count {
+  claim result == @listing().download_width(one)
+
+  width_to_download(one, @filled)
+}
 
 // Counts every copy that the lookup reports as held, whether or not it's verified.
 pub fn make_plan<E>(
@@ -32,16 +36,19 @@ pub fn make_plan<E>(
   latest_size: Int?,
 ) -> Plan fails PlanError | E {
   claim if succeeds { result.answers(request, height) }
-  claim if succeeds { result.has_right_downloads(request, latest_size, height) }
+  claim if succeeds {
+    downloads.are_right(result.listing(), request.size(), latest_size, height)
+  }
+
   claim if succeeds { result.downloads_are_served(request, latest_size, height) }
   claim if succeeds { result.uses_best_copies(held) }
   claim if succeeds {
-    every one in result.copies() {
+    every one in result.listing().copies() {
       held(one.tile) returns answer and answer.widest() <= 1 << height
     }
   }
 
-  claim if succeeds and request.has_equal_sizes() { result.copies().is_empty() }
+  claim if succeeds and request.has_equal_sizes() { result.listing().copies().is_empty() }
   claim if can_plan(height, request, latest_size) and every tile: Tile {
     if request.needs(tile, height) { held(tile) returns answer and answer.widest() <= 1 << height }
   } {
@@ -62,7 +69,7 @@ pub fn make_plan<E>(
 
   var plan = choose_copies(proof, needs, size, tile_height, held)
   plan.filled = filled_tiles(plan.fetch, latest, tile_height)
-  proof downloads.downloads_hold(plan.fetch, plan.filled, size, latest, tile_height)
+  proof downloads.downloads_hold(plan.listing(), size, latest_size, tile_height)
   plan
 }
 
@@ -78,13 +85,16 @@ fn choose_copies<E>(
   }
 
   // These don't call the lookup, so they also hold of one that reads files.
-  claim if succeeds { result.proof == old proof and result.lists_no_tile_twice() }
   claim if succeeds {
-    every tile, needed in needs { result.has_copy(tile, needed) }
+    result.proof == old proof and result.listing().has_no_tile_twice()
   }
 
   claim if succeeds {
-    every one in result.copies() { needs.has(one.tile) }
+    every tile, needed in needs { result.listing().has_copy(tile, needed) }
+  }
+
+  claim if succeeds {
+    every one in result.listing().copies() { needs.has(one.tile) }
   }
 
   claim if succeeds {
@@ -125,9 +135,12 @@ fn choose_copies<E>(
 
   var plan = Plan { proof }
   for tile, needed in needs {
-    invariant every other, width in needs { _rest.has(other) or plan.has_copy(other, width) }
+    invariant every other, width in needs {
+      _rest.has(other) or plan.listing().has_copy(other, width)
+    }
+
     invariant every other: Tile {
-      plan.times_listed(other) <= if _rest.has(other) { 0 } else { 1 }
+      plan.listing().times_listed(other) <= if _rest.has(other) { 0 } else { 1 }
     }
 
     spec parts = parts_of(old proof)
@@ -135,7 +148,7 @@ fn choose_copies<E>(
 
     invariant if is_ordered { tiles.is_in_order_of_need(_rest.keys(), parts) }
     invariant if is_ordered {
-      every one in plan.copies() {
+      every one in plan.listing().copies() {
         every other, _ in _rest {
           tiles.first_need(one.tile, parts) < tiles.first_need(other, parts)
         }

@@ -43,7 +43,10 @@ pub fn plan<E>(
   latest_size: Int? = none,
 ) -> Plan fails PlanError | E {
   claim if succeeds { result.answers(request, height) }
-  claim if succeeds { result.has_right_downloads(request, latest_size, height) }
+  claim if succeeds {
+    downloads.are_right(result.listing(), request.size(), latest_size, height)
+  }
+
   claim if succeeds { result.downloads_are_served(request, latest_size, height) }
 
   // A tile counts as held only as far as it's verified, and is fetched only if that isn't enough.
@@ -59,12 +62,12 @@ pub fn plan<E>(
   // There's no plan if the lookup fails for a needed tile, or gives it an impossible verified
   // width.
   claim if succeeds {
-    every one in result.copies() {
+    every one in result.listing().copies() {
       held(one.tile) returns answer and answer.verified <= 1 << height
     }
   }
 
-  claim if succeeds and request.has_equal_sizes() { result.copies().is_empty() }
+  claim if succeeds and request.has_equal_sizes() { result.listing().copies().is_empty() }
   claim if can_plan(height, request, latest_size) and every tile: Tile {
     if request.needs(tile, height) { held(tile) returns answer and answer.verified <= 1 << height }
   } {
@@ -95,19 +98,22 @@ pub restricted fn plan_trusting_cache<E>(
   weakens "Whoever can write to the cache chooses the hashes that a proof is built from."
 
   claim if succeeds { result.answers(request, height) }
-  claim if succeeds { result.has_right_downloads(request, latest_size, height) }
+  claim if succeeds {
+    downloads.are_right(result.listing(), request.size(), latest_size, height)
+  }
+
   claim if succeeds { result.downloads_are_served(request, latest_size, height) }
   claim if succeeds { result.uses_best_copies(held) }
 
   // There's no plan if the lookup fails for a needed tile, or gives it an impossible width, even
   // that of a copy which wouldn't be used.
   claim if succeeds {
-    every one in result.copies() {
+    every one in result.listing().copies() {
       held(one.tile) returns answer and answer.widest() <= 1 << height
     }
   }
 
-  claim if succeeds and request.has_equal_sizes() { result.copies().is_empty() }
+  claim if succeeds and request.has_equal_sizes() { result.listing().copies().is_empty() }
   claim if can_plan(height, request, latest_size) and every tile: Tile {
     if request.needs(tile, height) { held(tile) returns answer and answer.widest() <= 1 << height }
   } {
@@ -139,7 +145,10 @@ pub fn plan_verification<E>(
   latest_size: Int? = none,
 ) -> Verification fails PlanError | E {
   claim if succeeds { result.answers(wanted, size, height) }
-  claim if succeeds { result.has_right_downloads(size, latest_size, height) }
+  claim if succeeds {
+    downloads.are_right(result.listing(), size, latest_size, height)
+  }
+
   claim if succeeds { result.downloads_are_served(size, latest_size, height) }
   claim if succeeds { result.checks_only_what_it_must(wanted, size, height, held) }
   claim if succeeds {
@@ -151,7 +160,7 @@ pub fn plan_verification<E>(
   // There's no plan if the lookup fails for a needed tile, or gives it an impossible verified
   // width.
   claim if succeeds {
-    every one in result.copies() {
+    every one in result.listing().copies() {
       held(one.tile) returns answer and answer.verified <= 1 << height
     }
   }
@@ -194,7 +203,10 @@ pub fn plan_verification_with_cache<E>(
   latest_size: Int? = none,
 ) -> Verification fails PlanError | E {
   claim if succeeds { result.answers(wanted, size, height) }
-  claim if succeeds { result.has_right_downloads(size, latest_size, height) }
+  claim if succeeds {
+    downloads.are_right(result.listing(), size, latest_size, height)
+  }
+
   claim if succeeds { result.downloads_are_served(size, latest_size, height) }
   claim if succeeds { result.checks_only_what_it_must(wanted, size, height, held) }
   claim if succeeds {
@@ -212,7 +224,7 @@ pub fn plan_verification_with_cache<E>(
   // There's no plan if the lookup fails for a needed tile, or gives it an impossible width, even
   // that of a copy which wouldn't be used.
   claim if succeeds {
-    every one in result.copies() {
+    every one in result.listing().copies() {
       held(one.tile) returns answer and answer.widest() <= 1 << height
     }
   }

@@ -2,7 +2,7 @@
 
 part verification_rules, proofs/verification
 
-import ./copies { TileCopy }
+import ./copies { Listing, TileCopy }
 import ./downloads { checked_latest_size, filled_tiles, has_reached, width_to_download }
 import ./errors { PlanError }
 import ./lookup { Held, look_up }
@@ -32,7 +32,11 @@ pub data Verification {
 
 // Returns the width at which to ask the log for one of the tiles in fetch. The checks only cover
 // its listed width, so before making them, reject a narrower download and cut a wider one down.
-pub fn Verification.download_width(self, one: TileCopy) -> Count { width_to_download(one, @filled) }
+pub fn Verification.download_width(self, one: TileCopy) -> Count {
+  claim result == @listing().download_width(one)
+
+  width_to_download(one, @filled)
+}
 
 // How many of a tile's hashes are needed so far, and what the lookup said about it.
 type Need { width: Count, held: Held }
@@ -49,7 +53,10 @@ pub fn make_verification<E>(
   latest_size: Int?,
 ) -> Verification fails PlanError | E {
   claim if succeeds { result.answers(wanted, size, height) }
-  claim if succeeds { result.has_right_downloads(size, latest_size, height) }
+  claim if succeeds {
+    downloads.are_right(result.listing(), size, latest_size, height)
+  }
+
   claim if succeeds { result.downloads_are_served(size, latest_size, height) }
   claim if succeeds { result.checks_only_what_it_must(wanted, size, height, held) }
   claim if succeeds {
@@ -65,7 +72,7 @@ pub fn make_verification<E>(
   }
 
   claim if succeeds {
-    every one in result.copies() {
+    every one in result.listing().copies() {
       held(one.tile) returns answer and answer.widest() <= 1 << height
     }
   }
@@ -132,7 +139,7 @@ pub fn make_verification<E>(
   proof checks_hold(plan, needs, root, size, tile_height)
   proof lists_only_needed(plan, needs, root, wanted, size, tile_height)
   proof root_is_needed(plan, before_root, needs, root, wanted, size, tile_height)
-  proof downloads.downloads_hold(plan.fetch, plan.filled, size, latest, tile_height)
+  proof downloads.downloads_hold(plan.listing(), size, latest_size, tile_height)
   plan
 }
 
@@ -196,7 +203,7 @@ fn add_need<E>(
 // Goes from the top of the tree down, so that a tile is checked before any is compared with it.
 fn list_needs(needs: Needs, root: ProofHash?, size: Count, height: Height) -> Verification {
   claim result.follows(needs, root, size, height)
-  claim result.is_in_order() and result.lists_no_tile_twice()
+  claim result.is_in_order() and result.listing().has_no_tile_twice()
 
   var plan = Verification {}
   if root is some(hash) { plan.checks.push(:root(hash)) }
@@ -208,12 +215,12 @@ fn list_needs(needs: Needs, root: ProofHash?, size: Count, height: Height) -> Ve
     // The plan has nothing but needs, and has each of those so far.
     invariant plan.comes_from(needs, root, size, height)
     invariant every i in 0..at { plan.meets(entries[i].key, entries[i].value, size, height) }
-    invariant plan.is_in_order() and plan.lists_no_tile_twice()
+    invariant plan.is_in_order() and plan.listing().has_no_tile_twice()
     invariant every j in at..entries.size { plan.ends_before(entries[j].key) }
 
     tile = entry.key
     need = entry.value
-    prove plan.times_listed(tile) == 0
+    prove plan.listing().times_listed(tile) == 0
     if not need.calls_for_check() {
       plan.verified.push(TileCopy { tile, width: need.held.verified })
       continue

@@ -14,8 +14,10 @@ pub spec fn Verification.answers(self, wanted: [Tile], size: Int, height: Int) -
     and @lists_whole(wanted, size, height)
     and @has_sound_checks(size, height)
     and @leaves_nothing_unchecked(size, height)
-    and (every one in @copies() { needs_more(one.tile, 0, wanted, @checks, size, height) })
-    and @lists_no_tile_twice()
+    and (every one in @listing().copies() {
+      needs_more(one.tile, 0, wanted, @checks, size, height)
+    })
+    and @listing().has_no_tile_twice()
     and @is_in_order()
 }
 
@@ -42,52 +44,29 @@ pub spec fn Verification.checks_only_what_it_must<E>(
     }
 }
 
-// The latest size is a possible one, and a tile is downloaded at full width if it's full by then.
-// Otherwise it's downloaded at its listed width.
-pub spec fn Verification.has_right_downloads(
-  self,
-  size: Int,
-  latest_size: Int?,
-  height: Int,
-) -> Bool {
-  latest = latest_size else size
-  1 <= height <= 62
-    and latest >= size
-    and (latest > size or @filled.is_empty())
-    and every one in @fetch {
-      @download_width(one)
-        == if one.tile.has_hashes(1 << height, latest, height) { 1 << height } else { one.width }
-    }
-}
-
-// The log still has each download, and none is narrower than its tile is listed.
+// README.md offers this to users.
 pub spec fn Verification.downloads_are_served(
   self,
   size: Int,
   latest_size: Int?,
   height: Int,
 ) -> Bool {
-  1 <= height <= 62 and every one in @fetch {
-    @download_width(one) >= one.width
-      and one.tile.is_served(@download_width(one), size, latest_size else size, height)
-  }
+  downloads.are_served(@listing(), size, latest_size, height)
 }
 
-pub spec fn Verification.copies(self) -> [TileCopy] { @fetch + @verified + @unverified }
+pub spec fn Verification.listing(self) -> Listing {
+  Listing { fetch: @fetch, verified: @verified, unverified: @unverified, filled: @filled }
+}
 
 // The copies that count as verified once the checks pass.
 pub spec fn Verification.newly_verified(self) -> [TileCopy] { @fetch + @unverified }
-
-pub spec fn Verification.has_copy(self, tile: Tile, width: Int) -> Bool {
-  any one in @copies() { one.tile == tile and one.width >= width }
-}
 
 // Each wanted tile is listed, with all the hashes that it has at this size.
 pub spec fn Verification.lists_whole(self, wanted: [Tile], size: Int, height: Height) -> Bool {
   opaque
 
   every tile in wanted {
-    any one in @copies() {
+    any one in @listing().copies() {
       one.tile == tile and one.width >= 1 and not tile.has_hashes(one.width + 1, size, height)
     }
   }
@@ -106,7 +85,7 @@ pub spec fn Verification.is_sound_at(self, at: Int, size: Int, height: Height) -
 
   match @checks[at] {
     :root(hash) => hash.is_root(size, height)
-      and every part in hash.parts { @has_copy(part.tile, part.end()) }
+      and every part in hash.parts { @listing().has_copy(part.tile, part.end()) }
     :parent(tile, parent, position) => tile.hangs_from(parent, position, height)
       and tile.has_same_entries(parent, position, height)
       and (any one in @newly_verified() { one.tile == tile and one.width == 1 << height })
@@ -156,16 +135,6 @@ pub spec fn Check.reads_past(self, tile: Tile, width: Int) -> Bool {
     :root(hash) => any part in hash.parts { part.tile == tile and part.end() > width }
     :parent(_, parent, position) => parent == tile and position >= width
   }
-}
-
-pub spec fn Verification.lists_no_tile_twice(self) -> Bool {
-  every tile: Tile { @times_listed(tile) <= 1 }
-}
-
-pub spec fn Verification.times_listed(self, tile: Tile) -> Int {
-  @fetch.count(one => one.tile == tile)
-    + @verified.count(one => one.tile == tile)
-    + @unverified.count(one => one.tile == tile)
 }
 
 // Only the first check can be of the root. The rest, and each list, go from the top down.

@@ -246,7 +246,10 @@ proof fn lists_only_needed(
 ) {
   require plan.follows(needs, root, size, height), all_exist(needs, size, height)
   require has_reasons(needs, wanted, if root is some(hash) { hash.parts } else { [] }, size, height)
-  claim every one in plan.copies() { needs_more(one.tile, 0, wanted, plan.checks, size, height) }
+  claim every one in plan.listing().copies() {
+    needs_more(one.tile, 0, wanted, plan.checks, size, height)
+  }
+
   claim every one in plan.newly_verified() {
     needs.get(one.tile) is some(need)
       and needs_more(one.tile, need.held.verified, wanted, plan.checks, size, height)
