@@ -5,11 +5,15 @@ part of downloads
 // There's no latest size, or it's at least this one.
 pub spec fn has_reached(size: Int, latest_size: Int?) -> Bool { (latest_size else size) >= size }
 
+pub spec fn is_refusal_of_latest_size(error: PlanError, size: Int, latest_size: Int?) -> Bool {
+  error is :latest_size_too_small(asked, latest) and asked == size and latest_size == latest
+}
+
 // The latest size is a possible one, and a tile is downloaded at full width if it's full by then.
 // Otherwise it's downloaded at its listed width.
 pub spec fn are_right(listing: Listing, size: Int, latest_size: Int?, height: Int) -> Bool {
   latest = latest_size else size
-  1 <= height <= 62
+  is_height(height)
     and latest >= size
     and (latest > size or listing.filled.is_empty())
     and every one in listing.fetch {
@@ -20,7 +24,7 @@ pub spec fn are_right(listing: Listing, size: Int, latest_size: Int?, height: In
 
 // The log still has each download, and none is narrower than its tile is listed.
 pub spec fn are_served(listing: Listing, size: Int, latest_size: Int?, height: Int) -> Bool {
-  1 <= height <= 62 and every one in listing.fetch {
+  is_height(height) and every one in listing.fetch {
     listing.download_width(one) >= one.width
       and one.tile.is_served(listing.download_width(one), size, latest_size else size, height)
   }

@@ -5,7 +5,7 @@ part download_rules, proofs/downloads
 
 import ./copies { Listing, TileCopy }
 import ./errors { PlanError }
-import ./tiles { Height }
+import ./tiles { Height, is_height }
 import ./tree { Count }
 
 // Returns the latest size that the log is known to have reached, which is the requested size if the

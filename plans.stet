@@ -5,9 +5,9 @@ part plan_rules
 import ./copies { Listing, TileCopy }
 import ./downloads { checked_latest_size, filled_tiles, has_reached, width_to_download }
 import ./errors { PlanError }
-import ./lookup { Held, look_up }
+import ./lookup { Counted, Held, has_possible_answer, has_possible_answers, look_up }
 import ./requests { ProofHash, Request, parts_of }
-import ./tiles { Height, Tile }
+import ./tiles { Height, Tile, is_height }
 import ./tree { Count }
 
 // Each tile that the proof needs is in just one of the lists. A tile to fetch has its width at the
@@ -35,25 +35,13 @@ pub fn make_plan<E>(
   held: readonly fn(Tile) -> Held fails E,
   latest_size: Int?,
 ) -> Plan fails PlanError | E {
-  claim if succeeds { result.answers(request, height) }
+  claim if succeeds { result.is_right(height, request, latest_size) }
+  claim if succeeds { result.uses_best_copies(held, :with_cache) }
   claim if succeeds {
-    downloads.are_right(result.listing(), request.size(), latest_size, height)
+    has_possible_answers(result.listing(), held, :with_cache, height)
   }
 
-  claim if succeeds { result.downloads_are_served(request, latest_size, height) }
-  claim if succeeds { result.uses_best_copies(held) }
-  claim if succeeds {
-    every one in result.listing().copies() {
-      held(one.tile) returns answer and answer.widest() <= 1 << height
-    }
-  }
-
-  claim if succeeds and request.has_equal_sizes() { result.listing().copies().is_empty() }
-  claim if can_plan(height, request, latest_size) and every tile: Tile {
-    if request.needs(tile, height) { held(tile) returns answer and answer.widest() <= 1 << height }
-  } {
-    succeeds
-  }
+  claim if must_plan(height, request, held, :with_cache, latest_size) { succeeds }
 
   tile_height = Height.of(height) else fail PlanError.bad_height(height)
   size = request.size()
@@ -121,15 +109,15 @@ fn choose_copies<E>(
 
   claim if succeeds {
     every one in result.fetch {
-      needs.get(one.tile) is some(needed) and needed > held(one.tile).widest()
+      needs.get(one.tile) is some(needed) and needed > held(one.tile).widest(:with_cache)
     }
   }
 
   claim if succeeds {
-    every tile, _ in needs { held(tile) returns answer and answer.widest() <= 1 << height }
+    every tile, _ in needs { has_possible_answer(tile, held, :with_cache, height) }
   }
 
-  claim if every tile, _ in needs { held(tile) returns answer and answer.widest() <= 1 << height } {
+  claim if every tile, _ in needs { has_possible_answer(tile, held, :with_cache, height) } {
     succeeds
   }
 

@@ -1,5 +1,6 @@
 // Works out which tiles of an append-only log's hash tree a client has to fetch to build a proof,
-// and how to verify tiles against a tree head.
+// and how to verify tiles against a tree head. The rules that the calls claim are in the files
+// whose names end in _rules.stet.
 
 pub module
 
@@ -8,14 +9,13 @@ must not panic
 must terminate
 
 import ./copies
-import ./downloads { has_reached }
 import ./errors
-import ./lookup
-import ./plans { can_plan, make_plan }
+import ./lookup { has_possible_answers }
+import ./plans { can_plan, is_refusal_to_plan, make_plan, must_plan }
 import ./requests
-import ./tiles
+import ./tiles { is_height }
 import ./tree
-import ./verification { can_verify, make_verification }
+import ./verification { can_verify, is_refusal_to_verify, make_verification, must_verify }
 
 pub type Check = verification.Check
 pub type Count = tree.Count
@@ -42,50 +42,19 @@ pub fn plan<E>(
   held: readonly fn(Tile) -> Held fails E = nothing_held,
   latest_size: Int? = none,
 ) -> Plan fails PlanError | E {
-  claim if succeeds { result.answers(request, height) }
-  claim if succeeds {
-    downloads.are_right(result.listing(), request.size(), latest_size, height)
-  }
-
-  claim if succeeds { result.downloads_are_served(request, latest_size, height) }
-
-  // A tile counts as held only as far as it's verified, and is fetched only if that isn't enough.
+  claim if succeeds { result.is_right(height, request, latest_size) }
   claim if succeeds { result.unverified.is_empty() }
+  claim if succeeds { result.uses_best_copies(held, :verified_only) }
   claim if succeeds {
-    every one in result.verified { one.width == held(one.tile).verified }
+    has_possible_answers(result.listing(), held, :verified_only, height)
   }
 
-  claim if succeeds {
-    every one in result.fetch { result.needs_more(one.tile, held(one.tile).verified) }
+  claim if must_plan(height, request, held, :verified_only, latest_size) { succeeds }
+  claim if is_height(height) and not can_plan(height, request, latest_size) {
+    fails PlanError(error) and is_refusal_to_plan(error, request, latest_size)
   }
 
-  // There's no plan if the lookup fails for a needed tile, or gives it an impossible verified
-  // width.
-  claim if succeeds {
-    every one in result.listing().copies() {
-      held(one.tile) returns answer and answer.verified <= 1 << height
-    }
-  }
-
-  claim if succeeds and request.has_equal_sizes() { result.listing().copies().is_empty() }
-  claim if can_plan(height, request, latest_size) and every tile: Tile {
-    if request.needs(tile, height) { held(tile) returns answer and answer.verified <= 1 << height }
-  } {
-    succeeds
-  }
-
-  // A refusal's kind tells a latest size that's too small from a request that's impossible.
-  claim if can_plan(height, request, none)
-      and latest_size is some(latest)
-      and latest < request.size() {
-    fails PlanError(:latest_size_too_small(request.size(), latest))
-  }
-
-  claim if 1 <= height <= 62 and not request.is_valid() {
-    fails PlanError(:no_such_entry(_, _) | :bad_sizes(_, _))
-  }
-
-  make_plan(height, request, tile => Held { verified: held(tile).verified }, latest_size)
+  make_plan(height, request, tile => held(tile).without_cache(), latest_size)
 }
 
 // Plans a proof as plan does, but uses an unverified copy of a tile if no verified one is enough.
@@ -97,38 +66,15 @@ pub restricted fn plan_trusting_cache<E>(
 ) -> Plan fails PlanError | E {
   weakens "Whoever can write to the cache chooses the hashes that a proof is built from."
 
-  claim if succeeds { result.answers(request, height) }
+  claim if succeeds { result.is_right(height, request, latest_size) }
+  claim if succeeds { result.uses_best_copies(held, :with_cache) }
   claim if succeeds {
-    downloads.are_right(result.listing(), request.size(), latest_size, height)
+    has_possible_answers(result.listing(), held, :with_cache, height)
   }
 
-  claim if succeeds { result.downloads_are_served(request, latest_size, height) }
-  claim if succeeds { result.uses_best_copies(held) }
-
-  // There's no plan if the lookup fails for a needed tile, or gives it an impossible width, even
-  // that of a copy which wouldn't be used.
-  claim if succeeds {
-    every one in result.listing().copies() {
-      held(one.tile) returns answer and answer.widest() <= 1 << height
-    }
-  }
-
-  claim if succeeds and request.has_equal_sizes() { result.listing().copies().is_empty() }
-  claim if can_plan(height, request, latest_size) and every tile: Tile {
-    if request.needs(tile, height) { held(tile) returns answer and answer.widest() <= 1 << height }
-  } {
-    succeeds
-  }
-
-  // A refusal's kind tells a latest size that's too small from a request that's impossible.
-  claim if can_plan(height, request, none)
-      and latest_size is some(latest)
-      and latest < request.size() {
-    fails PlanError(:latest_size_too_small(request.size(), latest))
-  }
-
-  claim if 1 <= height <= 62 and not request.is_valid() {
-    fails PlanError(:no_such_entry(_, _) | :bad_sizes(_, _))
+  claim if must_plan(height, request, held, :with_cache, latest_size) { succeeds }
+  claim if is_height(height) and not can_plan(height, request, latest_size) {
+    fails PlanError(error) and is_refusal_to_plan(error, request, latest_size)
   }
 
   make_plan(height, request, held, latest_size)
@@ -144,53 +90,20 @@ pub fn plan_verification<E>(
   held: readonly fn(Tile) -> Held fails E = nothing_held,
   latest_size: Int? = none,
 ) -> Verification fails PlanError | E {
-  claim if succeeds { result.answers(wanted, size, height) }
-  claim if succeeds {
-    downloads.are_right(result.listing(), size, latest_size, height)
-  }
-
-  claim if succeeds { result.downloads_are_served(size, latest_size, height) }
-  claim if succeeds { result.checks_only_what_it_must(wanted, size, height, held) }
-  claim if succeeds {
-    every one in result.verified { one.width == held(one.tile).verified }
-  }
-
+  claim if succeeds { result.is_right(height, size, wanted, latest_size) }
   claim if succeeds { result.unverified.is_empty() }
-
-  // There's no plan if the lookup fails for a needed tile, or gives it an impossible verified
-  // width.
+  claim if succeeds { result.checks_only_what_it_must(wanted, size, height, held) }
+  claim if succeeds { result.uses_best_copies(held, :verified_only) }
   claim if succeeds {
-    every one in result.listing().copies() {
-      held(one.tile) returns answer and answer.verified <= 1 << height
-    }
+    has_possible_answers(result.listing(), held, :verified_only, height)
   }
 
-  claim if can_verify(wanted, size, height)
-      and has_reached(size, latest_size)
-      and every tile: Tile {
-        if tile.has_hashes(1, size, height) {
-          held(tile) returns answer and answer.verified <= 1 << height
-        }
-      } {
-    succeeds
+  claim if must_verify(height, size, wanted, held, :verified_only, latest_size) { succeeds }
+  claim if is_height(height) and not can_verify(height, size, wanted, latest_size) {
+    fails PlanError(error) and is_refusal_to_verify(error, height, size, wanted, latest_size)
   }
 
-  // A refusal's kind tells a latest size that's too small from a request that's impossible.
-  claim if can_verify(wanted, size, height) and latest_size is some(latest) and latest < size {
-    fails PlanError(:latest_size_too_small(size, latest))
-  }
-
-  claim if 1 <= height <= 62 and not can_verify(wanted, size, height) {
-    fails PlanError(:negative_size(_) | :no_such_tile(_, _))
-  }
-
-  make_verification(
-    height,
-    size,
-    wanted,
-    tile => Held { verified: held(tile).verified },
-    latest_size,
-  )
+  make_verification(height, size, wanted, tile => held(tile).without_cache(), latest_size)
 }
 
 // Plans as plan_verification does, but lists an unverified copy in place of a tile to fetch, if
@@ -202,50 +115,16 @@ pub fn plan_verification_with_cache<E>(
   held: readonly fn(Tile) -> Held fails E,
   latest_size: Int? = none,
 ) -> Verification fails PlanError | E {
-  claim if succeeds { result.answers(wanted, size, height) }
-  claim if succeeds {
-    downloads.are_right(result.listing(), size, latest_size, height)
-  }
-
-  claim if succeeds { result.downloads_are_served(size, latest_size, height) }
+  claim if succeeds { result.is_right(height, size, wanted, latest_size) }
   claim if succeeds { result.checks_only_what_it_must(wanted, size, height, held) }
+  claim if succeeds { result.uses_best_copies(held, :with_cache) }
   claim if succeeds {
-    every one in result.verified { one.width == held(one.tile).verified }
+    has_possible_answers(result.listing(), held, :with_cache, height)
   }
 
-  claim if succeeds {
-    every one in result.unverified { one.width <= held(one.tile).unverified }
-  }
-
-  claim if succeeds {
-    every one in result.fetch { one.width > held(one.tile).unverified }
-  }
-
-  // There's no plan if the lookup fails for a needed tile, or gives it an impossible width, even
-  // that of a copy which wouldn't be used.
-  claim if succeeds {
-    every one in result.listing().copies() {
-      held(one.tile) returns answer and answer.widest() <= 1 << height
-    }
-  }
-
-  claim if can_verify(wanted, size, height)
-      and has_reached(size, latest_size)
-      and every tile: Tile {
-        if tile.has_hashes(1, size, height) {
-          held(tile) returns answer and answer.widest() <= 1 << height
-        }
-      } {
-    succeeds
-  }
-
-  // A refusal's kind tells a latest size that's too small from a request that's impossible.
-  claim if can_verify(wanted, size, height) and latest_size is some(latest) and latest < size {
-    fails PlanError(:latest_size_too_small(size, latest))
-  }
-
-  claim if 1 <= height <= 62 and not can_verify(wanted, size, height) {
-    fails PlanError(:negative_size(_) | :no_such_tile(_, _))
+  claim if must_verify(height, size, wanted, held, :with_cache, latest_size) { succeeds }
+  claim if is_height(height) and not can_verify(height, size, wanted, latest_size) {
+    fails PlanError(error) and is_refusal_to_verify(error, height, size, wanted, latest_size)
   }
 
   make_verification(height, size, wanted, held, latest_size)

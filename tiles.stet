@@ -86,6 +86,9 @@ internal fn Tile.place_in_parent(self, height: Height) -> (Tile, Count) {
   (Tile { level: @level + 1, index: @index / full_width(height) }, @index % full_width(height))
 }
 
+// The claims have the limits in their own words, so that a slip in Height can't change them too.
+pub spec fn is_height(height: Int) -> Bool { 1 <= height <= 62 }
+
 // The index of the first location that's in the tile, or their number if none is.
 pub spec fn first_need(tile: Tile, locations: [Location]) -> Int {
   opaque

@@ -5,10 +5,10 @@ part verification_rules, proofs/verification
 import ./copies { Listing, TileCopy }
 import ./downloads { checked_latest_size, filled_tiles, has_reached, width_to_download }
 import ./errors { PlanError }
-import ./lookup { Held, look_up }
+import ./lookup { Counted, Held, has_possible_answer, has_possible_answers, look_up }
 import ./proofs/root_cover
 import ./requests { ProofHash }
-import ./tiles { Height, Location, Tile }
+import ./tiles { Height, Location, Tile, is_height }
 import ./tree { Count, Span }
 
 pub type Check =
@@ -52,40 +52,14 @@ pub fn make_verification<E>(
   held: readonly fn(Tile) -> Held fails E,
   latest_size: Int?,
 ) -> Verification fails PlanError | E {
-  claim if succeeds { result.answers(wanted, size, height) }
-  claim if succeeds {
-    downloads.are_right(result.listing(), size, latest_size, height)
-  }
-
-  claim if succeeds { result.downloads_are_served(size, latest_size, height) }
+  claim if succeeds { result.is_right(height, size, wanted, latest_size) }
   claim if succeeds { result.checks_only_what_it_must(wanted, size, height, held) }
+  claim if succeeds { result.uses_best_copies(held, :with_cache) }
   claim if succeeds {
-    every one in result.verified { one.width == held(one.tile).verified }
+    has_possible_answers(result.listing(), held, :with_cache, height)
   }
 
-  claim if succeeds {
-    every one in result.unverified { one.width <= held(one.tile).unverified }
-  }
-
-  claim if succeeds {
-    every one in result.fetch { one.width > held(one.tile).unverified }
-  }
-
-  claim if succeeds {
-    every one in result.listing().copies() {
-      held(one.tile) returns answer and answer.widest() <= 1 << height
-    }
-  }
-
-  claim if can_verify(wanted, size, height)
-      and has_reached(size, latest_size)
-      and every tile: Tile {
-        if tile.has_hashes(1, size, height) {
-          held(tile) returns answer and answer.widest() <= 1 << height
-        }
-      } {
-    succeeds
-  }
+  claim if must_verify(height, size, wanted, held, :with_cache, latest_size) { succeeds }
 
   tile_height = Height.of(height) else fail PlanError.bad_height(height)
   if size < 0 { fail PlanError.negative_size(size) }
@@ -165,13 +139,7 @@ fn add_need<E>(
 
   // These only cover a lookup that computes its answer.
   claim if succeeds and has_answers(old needs, height, held) { has_answers(needs, height, held) }
-  claim if starts_well and every tile: Tile {
-    if tile.has_hashes(1, size, height) {
-      held(tile) returns answer and answer.widest() <= 1 << height
-    }
-  } {
-    succeeds
-  }
+  claim if starts_well and has_answers_for_tree(held, :with_cache, size, height) { succeeds }
 
   var tile = first_tile, width = first_width
   loop {

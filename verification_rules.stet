@@ -2,15 +2,71 @@
 
 part of verification
 
-pub spec fn can_verify(wanted: [Tile], size: Int, height: Int) -> Bool {
-  1 <= height <= 62 and size >= 0 and every tile in wanted { tile.has_hashes(1, size, height) }
+pub spec fn can_verify(height: Int, size: Int, wanted: [Tile], latest_size: Int?) -> Bool {
+  is_height(height)
+    and size >= 0
+    and (every tile in wanted { tile.has_hashes(1, size, height) })
+    and has_reached(size, latest_size)
 }
 
-// What's true of a plan, whatever the lookup says.
+// The arguments are good, and the lookup has a possible answer for every tile of the tree.
+pub spec fn must_verify<E>(
+  height: Int,
+  size: Int,
+  wanted: [Tile],
+  held: fn(Tile) -> Held fails E,
+  counted: Counted,
+  latest_size: Int?,
+) -> Bool {
+  can_verify(height, size, wanted, latest_size)
+    and has_answers_for_tree(held, counted, size, height)
+}
+
+pub spec fn has_answers_for_tree<E>(
+  held: fn(Tile) -> Held fails E,
+  counted: Counted,
+  size: Int,
+  height: Height,
+) -> Bool {
+  every tile: Tile {
+    if tile.has_hashes(1, size, height) { has_possible_answer(tile, held, counted, height) }
+  }
+}
+
+// A refusal's kind tells a latest size that's too small from a request that's impossible.
+pub spec fn is_refusal_to_verify(
+  error: PlanError,
+  height: Int,
+  size: Int,
+  wanted: [Tile],
+  latest_size: Int?,
+) -> Bool {
+  if can_verify(height, size, wanted, none) {
+    downloads.is_refusal_of_latest_size(error, size, latest_size)
+  } else {
+    error is :negative_size(_) | :no_such_tile(_, _)
+  }
+}
+
+// All that's true of a plan, whatever the lookup says.
+pub spec fn Verification.is_right(
+  self,
+  height: Int,
+  size: Int,
+  wanted: [Tile],
+  latest_size: Int?,
+) -> Bool {
+  @answers(wanted, size, height)
+    and downloads.are_right(@listing(), size, latest_size, height)
+    and @downloads_are_served(size, latest_size, height)
+}
+
+// The checks are sound and cover every new hash, and just the needed tiles are listed, once each
+// and in order. README.md offers this to users.
 pub spec fn Verification.answers(self, wanted: [Tile], size: Int, height: Int) -> Bool {
   opaque
 
-  can_verify(wanted, size, height)
+  can_verify(height, size, wanted, none)
     and @lists_whole(wanted, size, height)
     and @has_sound_checks(size, height)
     and @leaves_nothing_unchecked(size, height)
@@ -30,7 +86,7 @@ pub spec fn Verification.checks_only_what_it_must<E>(
   height: Int,
   held: fn(Tile) -> Held fails E,
 ) -> Bool {
-  1 <= height <= 62
+  is_height(height)
     and (every one in @newly_verified() {
       held(one.tile) returns answer
         and needs_more(one.tile, answer.verified, wanted, @checks, size, height)
@@ -41,6 +97,24 @@ pub spec fn Verification.checks_only_what_it_must<E>(
           and held(one.tile) returns answer
           and needs_more(one.tile, answer.verified, wanted, @checks[1..], size, height)
       }
+    }
+}
+
+// A verified copy has the lookup's width. A tile to check is read from the cache exactly if that
+// copy counts and is wide enough.
+pub spec fn Verification.uses_best_copies<E>(
+  self,
+  held: fn(Tile) -> Held fails E,
+  counted: Counted,
+) -> Bool {
+  (every one in @verified {
+    held(one.tile) returns answer and one.width == answer.verified
+  })
+    and (every one in @unverified {
+      held(one.tile) returns answer and one.width <= answer.cached(counted)
+    })
+    and every one in @fetch {
+      held(one.tile) returns answer and one.width > answer.cached(counted)
     }
 }
 

@@ -91,7 +91,9 @@ spec fn has_reasons(
 // Each need has what the lookup says about its tile, and that's a possible answer.
 spec fn has_answers<E>(needs: Needs, height: Height, held: fn(Tile) -> Held fails E) -> Bool {
   every tile, need in needs {
-    held(tile) returns answer and answer == need.held and answer.widest() <= 1 << height
+    has_possible_answer(tile, held, :with_cache, height)
+      and held(tile) returns answer
+      and answer == need.held
   }
 }
 
