@@ -62,59 +62,107 @@ pub fn make_verification<E>(
   claim if must_verify(height, size, wanted, held, :with_cache, latest_size) { succeeds }
 
   tile_height = Height.of(height) else fail PlanError.bad_height(height)
-  if size < 0 { fail PlanError.negative_size(size) }
-  if wanted.first_where(tile => tile.width_at(size, tile_height) == 0) is some(missing) {
-    fail PlanError.no_such_tile(missing, size)
+  head_size = checked_head_size(size, wanted, tile_height)
+  latest = checked_latest_size(size, latest_size)
+
+  var needs = needs_of_wanted(wanted, head_size, tile_height, held)
+  spec before_root = needs
+  var root: ProofHash? = none
+  if calls_for_root_check(needs, head_size, tile_height) {
+    root = add_root_check(edit needs, wanted, head_size, tile_height, held)
   }
 
-  latest = checked_latest_size(size, latest_size)
+  var plan = list_needs(needs, root, head_size, tile_height)
+  plan.filled = filled_tiles(plan.fetch, latest, tile_height)
+
+  // This keeps the promise `answers`.
+  proof answers_hold(plan, needs, root, wanted, head_size, tile_height)
+
+  // This keeps `checks_only_what_it_must`, since each need has the lookup's answer.
+  proof checks_are_needed(plan, before_root, needs, root, wanted, head_size, tile_height)
+
+  // This keeps `are_right` and `are_served`, of the downloads.
+  proof downloads.downloads_hold(plan.listing(), size, latest_size, tile_height)
+  plan
+}
+
+// Refuses a negative size, and then the first wanted tile that a tree of that size doesn't have.
+fn checked_head_size(size: Int, wanted: [Tile], height: Height) -> Count fails PlanError {
+  if size < 0 { fail :negative_size(size) }
+  if wanted.first_where(tile => tile.width_at(size, height) == 0) is some(missing) {
+    fail :no_such_tile(missing, size)
+  }
+
+  size
+}
+
+// Each wanted tile is needed whole.
+fn needs_of_wanted<E>(
+  wanted: [Tile],
+  size: Count,
+  height: Height,
+  held: readonly fn(Tile) -> Held fails E,
+) -> Needs fails PlanError | E {
+  proved require every tile in wanted { tile.has_hashes(1, size, height) }
+  claim if succeeds { are_needs_for(result, wanted, [], size, height) }
+
+  // These only cover a lookup that computes its answer.
+  claim if succeeds { has_answers(result, height, held) }
+  claim if has_answers_for_tree(held, :with_cache, size, height) { succeeds }
 
   var needs = Needs()
   for at, tile in wanted {
-    invariant is_complete(needs, size, tile_height)
-    invariant every i in 0..at {
-      has_need(needs, wanted[i], wanted[i].width_at(size, tile_height))
-    }
+    invariant is_complete(needs, size, height)
+    invariant every i in 0..at { has_need(needs, wanted[i], wanted[i].width_at(size, height)) }
+    invariant has_reasons(needs, wanted, [], size, height)
+    invariant has_answers(needs, height, held)
 
-    invariant has_reasons(needs, wanted, [], size, tile_height)
-    invariant has_answers(needs, tile_height, held)
-
-    add_need(edit needs, tile, tile.width_at(size, tile_height), size, tile_height, held)
+    add_need(edit needs, tile, tile.width_at(size, height), size, height, held)
   }
 
-  spec before_root = needs
+  needs
+}
 
-  // The root's parts take up every partial tile, and nothing else.
-  var root: ProofHash? = none
-  if needs.any((tile, need) => need.calls_for_check() and not tile.is_full(size, tile_height)) {
-    hash = requests.locate_hash(Span { start: 0, end: size }, tile_height)
-    prove every part in hash.parts { part.tile.has_hashes(part.end(), size, tile_height) }
+// A partial tile has no hash in the tile above, so only the head's root can vouch for it.
+fn calls_for_root_check(needs: Needs, size: Count, height: Height) -> Bool {
+  needs.any((tile, need) => need.calls_for_check() and not tile.is_full(size, height))
+}
 
-    for at, part in hash.parts {
-      // The root's parts only add to the needs, and each brings those that it leads to.
-      invariant is_complete(needs, size, tile_height) and has_grown(before_root, needs)
-      invariant every i in 0..at { has_need(needs, hash.parts[i].tile, hash.parts[i].end()) }
-      invariant has_answers(needs, tile_height, held)
+// Adds the needs of the root check, and returns the root. Its parts take up every partial tile, and
+// nothing else. The wanted tiles are only here for the claims.
+fn add_root_check<E>(
+  edit needs: Needs,
+  wanted: [Tile],
+  size: Count,
+  height: Height,
+  held: readonly fn(Tile) -> Held fails E,
+) -> ProofHash fails PlanError | E {
+  proved require size > 0, are_needs_for(needs, wanted, [], size, height)
+  claim if succeeds { result.is_root(size, height) and has_grown(old needs, needs) }
+  claim if succeeds { are_needs_for(needs, wanted, result.parts, size, height) }
 
-      // From here on, the root check is a reason to need a tile too.
-      invariant has_reasons(needs, wanted, hash.parts, size, tile_height)
+  // These only cover a lookup that computes its answer.
+  claim if succeeds and has_answers(old needs, height, held) { has_answers(needs, height, held) }
+  claim if has_answers_for_tree(held, :with_cache, size, height) { succeeds }
 
-      spec before = needs
-      add_need(edit needs, part.tile, part.position + part.count, size, tile_height, held)
-      proof keeps_reasons(before, needs, wanted, hash.parts, at, size, tile_height)
-    }
+  root = requests.locate_hash(Span { start: 0, end: size }, height)
+  prove every part in root.parts { part.tile.has_hashes(part.end(), size, height) }
 
-    root = hash
+  for at, part in root.parts {
+    // The root's parts only add to the needs, and each brings those that it leads to.
+    invariant is_complete(needs, size, height) and has_grown(old needs, needs)
+    invariant every i in 0..at { has_need(needs, root.parts[i].tile, root.parts[i].end()) }
+    invariant if has_answers(old needs, height, held) { has_answers(needs, height, held) }
+
+    // From here on, the root check is a reason to need a tile too.
+    invariant has_reasons(needs, wanted, root.parts, size, height)
+
+    spec before = needs
+    add_need(edit needs, part.tile, part.position + part.count, size, height, held)
+    proof keeps_reasons(before, needs, wanted, root.parts, at, size, height)
   }
 
-  var plan = list_needs(needs, root, size, tile_height)
-  plan.filled = filled_tiles(plan.fetch, latest, tile_height)
-  proof lists_wanted(plan, needs, root, wanted, size, tile_height)
-  proof checks_hold(plan, needs, root, size, tile_height)
-  proof lists_only_needed(plan, needs, root, wanted, size, tile_height)
-  proof root_is_needed(plan, before_root, needs, root, wanted, size, tile_height)
-  proof downloads.downloads_hold(plan.listing(), size, latest_size, tile_height)
-  plan
+  root
 }
 
 // Adds a need for a tile's first hashes. If that leaves a full tile to be checked, a hash of its

@@ -88,6 +88,20 @@ spec fn has_reasons(
   }
 }
 
+// The needs are all that the wanted tiles and these parts of the root lead to, and no more.
+spec fn are_needs_for(
+  needs: Needs,
+  wanted: [Tile],
+  parts: [Location],
+  size: Count,
+  height: Height,
+) -> Bool {
+  is_complete(needs, size, height)
+    and (every tile in wanted { has_need(needs, tile, tile.width_at(size, height)) })
+    and (every part in parts { has_need(needs, part.tile, part.end()) })
+    and has_reasons(needs, wanted, parts, size, height)
+}
+
 // Each need has what the lookup says about its tile, and that's a possible answer.
 spec fn has_answers<E>(needs: Needs, height: Height, held: fn(Tile) -> Held fails E) -> Bool {
   every tile, need in needs {
@@ -190,6 +204,29 @@ proof fn keeps_reasons(
   claim has_reasons(after, wanted, parts, size, height)
 }
 
+spec fn parts_of_root(root: ProofHash?) -> [Location] {
+  if root is some(hash) { hash.parts } else { [] }
+}
+
+proof fn answers_hold(
+  plan: Verification,
+  needs: Needs,
+  root: ProofHash?,
+  wanted: [Tile],
+  size: Count,
+  height: Height,
+) {
+  require can_verify(height, size, wanted, none), plan.follows(needs, root, size, height)
+  require plan.is_in_order(), plan.listing().has_no_tile_twice()
+  require are_needs_for(needs, wanted, parts_of_root(root), size, height)
+  require has_root_needs(needs, root, size, height)
+  claim plan.answers(wanted, size, height)
+
+  lists_wanted(plan, needs, root, wanted, size, height)
+  checks_hold(plan, needs, root, size, height)
+  lists_only_needed(plan, needs, root, wanted, size, height)
+}
+
 proof fn lists_wanted(
   plan: Verification,
   needs: Needs,
@@ -247,18 +284,15 @@ proof fn lists_only_needed(
   height: Height,
 ) {
   require plan.follows(needs, root, size, height), all_exist(needs, size, height)
-  require has_reasons(needs, wanted, if root is some(hash) { hash.parts } else { [] }, size, height)
+  require has_reasons(needs, wanted, parts_of_root(root), size, height)
   claim every one in plan.listing().copies() {
     needs_more(one.tile, 0, wanted, plan.checks, size, height)
   }
-
-  claim every one in plan.newly_verified() {
-    needs.get(one.tile) is some(need)
-      and needs_more(one.tile, need.held.verified, wanted, plan.checks, size, height)
-  }
 }
 
-proof fn root_is_needed(
+// Each check is of a tile whose verified copy isn't enough, and the root check has a reason that
+// was there before it.
+proof fn checks_are_needed(
   plan: Verification,
   before: Needs,
   needs: Needs,
@@ -267,10 +301,17 @@ proof fn root_is_needed(
   size: Count,
   height: Height,
 ) {
-  require plan.follows(needs, root, size, height), all_exist(before, size, height)
+  require plan.follows(needs, root, size, height), all_exist(needs, size, height)
+  require has_reasons(needs, wanted, parts_of_root(root), size, height)
+  require all_exist(before, size, height)
   require has_grown(before, needs), has_reasons(before, wanted, [], size, height)
   require root is none
     or any tile, need in before { need.calls_for_check() and not tile.is_full(size, height) }
+  claim every one in plan.newly_verified() {
+    needs.get(one.tile) is some(need)
+      and needs_more(one.tile, need.held.verified, wanted, plan.checks, size, height)
+  }
+
   claim if plan.checks.first() is some(:root(_)) {
     any one in plan.newly_verified() {
       one.width < 1 << height
