@@ -35,6 +35,9 @@ pub fn make_plan<E>(
   held: readonly fn(Tile) -> Held fails E,
   latest_size: Int?,
 ) -> Plan fails PlanError | E {
+  // The next claim includes this one, but takes three times as long to prove without it.
+  claim if succeeds { result.answers(request, height) }
+
   claim if succeeds { result.is_right(height, request, latest_size) }
   claim if succeeds { result.uses_best_copies(held, :with_cache) }
   claim if succeeds {
