@@ -1,18 +1,9 @@
-// Worked examples of plans to verify tiles. "1/0:256" is the tile of level 1 and index 0, with a
-// width of 256.
+// Worked examples of plans to verify tiles.
 
 import tile_planner {
-  Check, Count, Held, Level, PlanError, Tile, TileCopy, Verification, plan, plan_verification,
-  plan_verification_with_cache,
+  Check, Held, PlanError, Tile, Verification, plan, plan_verification, plan_verification_with_cache,
 }
-
-fn tile(level: Level, index: Count) -> Tile { Tile { level, index } }
-
-fn name(of: Tile) -> Text { "{of.level}/{of.index}" }
-
-fn list_text(copies: [TileCopy]) -> Text {
-  copies.map(one => "{name(one.tile)}:{one.width}").join(" ")
-}
+import ./helpers { downloads, either_verification, holding, list_text, name, never_asked, tile }
 
 fn check_text(check: Check) -> Text {
   match check {
@@ -33,41 +24,9 @@ fn lines(found: Verification) -> List<Text> {
   text + found.checks.map(check_text)
 }
 
-// Returns the width that a list such as "1/0:4 2/0:1" gives a tile.
-fn width_in(copies: Str, of: Tile) -> Count {
-  for word in copies.words() {
-    if word.strip_prefix("{name(of)}:") is some(width) {
-      return width.to_int() else panic("a width has to be a number")
-    }
-  }
-
-  0
-}
-
-fn holding(of: Tile, verified: Str, unverified: Str = "") -> Held {
-  Held { verified: width_in(verified, of), unverified: width_in(unverified, of) }
-}
-
-fn never_asked(_tile: Tile) -> Held { panic("the lookup was asked") }
-
-// Makes either of the two calls, so that a test which uses this runs once for each.
-fn either_call(
-  height: Int,
-  size: Int,
-  wanted: [Tile],
-  held: readonly fn(Tile) -> Held,
-  latest_size: Int? = none,
-) -> Verification {
-  if each(false, true) {
-    plan_verification_with_cache(height, size, wanted, held, latest_size)
-  } else {
-    plan_verification(height, size, wanted, held, latest_size)
-  }
-}
-
 // These refusals come before the lookup is asked.
 fn refusal(height: Int, size: Int, wanted: [Tile], latest_size: Int? = none) -> PlanError? {
-  _ = either_call(height, size, wanted, never_asked, latest_size) catch e { return e }
+  _ = either_verification(height, size, wanted, never_asked, latest_size) catch e { return e }
   none
 }
 
@@ -134,7 +93,7 @@ test "a tile that's verified already needs no checks, and no other is looked up"
 }
 
 test "wanting nothing gives an empty plan, and the lookup isn't asked" {
-  expect either_call(2, each(27, 0), [], never_asked) == Verification {}
+  expect either_verification(2, each(27, 0), [], never_asked) == Verification {}
 }
 
 test "the first wanted tile that doesn't exist is refused" {
@@ -200,32 +159,29 @@ test "the tallest tiles of the largest tree can be verified" {
     and check_text(last) == "0/0 against 0 of 1/0"
 }
 
-fn downloads(found: Verification) -> Text {
-  list_text(found.fetch.map(one => TileCopy { ..one, width: found.download_width(one) }))
-}
-
 test "a tile that's still partial at the latest size is downloaded as it is without one" {
-  found = either_call(8, 70_000, [tile(0, 3)], _ => Held {}, latest_size: each(70_000, 70_100))
-  expect downloads(found) == "2/0:1 1/0:256 1/1:17 0/3:256 0/273:112"
+  found = either_verification(8, 70_000, [tile(0, 3)], latest_size: each(70_000, 70_100))
+  expect downloads(found.fetch, one => found.download_width(one))
+    == "2/0:1 1/0:256 1/1:17 0/3:256 0/273:112"
   expect found == plan_verification(8, 70_000, [tile(0, 3)])
 }
 
 test "a tile that the log has filled is downloaded whole, but listed and checked as it was" {
-  found = either_call(2, 27, [tile(0, 4)], _ => Held {}, latest_size: 32)
-  expect downloads(found) == "2/0:1 1/1:4 0/4:4 0/6:4"
+  found = either_verification(2, 27, [tile(0, 4)], latest_size: 32)
+  expect downloads(found.fetch, one => found.download_width(one)) == "2/0:1 1/1:4 0/4:4 0/6:4"
   expect lines(found) == ["fetch 2/0:1 1/1:2 0/4:4 0/6:3", root_of_27, "0/4 against 0 of 1/1"]
 }
 
 test "a verified partial copy that's enough still counts once the log has filled its tile" {
-  found = either_call(2, 27, [tile(0, 4)], of => holding(of, "1/1:1"), latest_size: 64)
-  expect downloads(found) == "0/4:4"
+  found = either_verification(2, 27, [tile(0, 4)], of => holding(of, "1/1:1"), latest_size: 64)
+  expect downloads(found.fetch, one => found.download_width(one)) == "0/4:4"
   expect lines(found) == ["fetch 0/4:4", "verified 1/1:1", "0/4 against 0 of 1/1"]
 }
 
 test "so does a cached copy that has its tile's width at the head's size" {
   found =
     plan_verification_with_cache(2, 27, [tile(0, 6)], of => holding(of, "", "0/6:3 1/1:1"), 64)
-  expect downloads(found) == "2/0:4 1/1:4"
+  expect downloads(found.fetch, one => found.download_width(one)) == "2/0:4 1/1:4"
   expect lines(found) == ["fetch 2/0:1 1/1:2", "unverified 0/6:3", root_of_27]
 }
 
@@ -252,16 +208,16 @@ test "a latest size that's too small isn't reported as a log that shrank" {
 }
 
 test "the tile of a tree of one entry is checked against the root alone" {
-  expect lines(either_call(2, 1, [tile(0, 0)], _ => Held {})) == ["fetch 0/0:1", "root (0/0, 0, 1)"]
+  expect lines(either_verification(2, 1, [tile(0, 0)])) == ["fetch 0/0:1", "root (0/0, 0, 1)"]
 }
 
 test "a tile that was verified under an older head needs no checks under a newer one" {
-  expect lines(either_call(8, 1100, [tile(0, 2)], of => holding(of, "0/2:256 1/0:3")))
+  expect lines(either_verification(8, 1100, [tile(0, 2)], of => holding(of, "0/2:256 1/0:3")))
     == ["verified 0/2:256"]
 }
 
 test "a parent from an older head is replaced if it doesn't reach the tile's hash" {
-  expect lines(either_call(8, 1100, [tile(0, 3)], of => holding(of, "0/2:256 1/0:3"))) == [
+  expect lines(either_verification(8, 1100, [tile(0, 3)], of => holding(of, "0/2:256 1/0:3"))) == [
     "fetch 1/0:4 0/3:256 0/4:76",
     "root (1/0, 0, 4) (0/4, 0, 64) (0/4, 64, 8) (0/4, 72, 4)",
     "0/3 against 3 of 1/0",
@@ -271,7 +227,7 @@ test "a parent from an older head is replaced if it doesn't reach the tile's has
 test "of two wanted tiles with impossible widths, the refusal names the first" {
   (first, second) = each((4, 1), (1, 4))
   wanted = [tile(0, first), tile(0, second)]
-  expect either_call(2, 27, wanted, of => holding(of, "0/1:5 0/4:5")) fails PlanError(error)
+  expect either_verification(2, 27, wanted, of => holding(of, "0/1:5 0/4:5")) fails PlanError(error)
     and "{error}" == "tile {first} of level 0 can't hold 5 hashes"
 }
 
@@ -286,7 +242,7 @@ test "of two impossible widths, a refusal to verify has the widest that its call
 
 test "the filled tiles of a plan to verify go from the highest level down" {
   (latest_size, filled) = each((63, "1/1:4 0/6:4"), (64, "2/0:4 1/1:4 0/6:4"))
-  found = either_call(2, 27, [tile(0, 4)], _ => Held {}, latest_size)
+  found = either_verification(2, 27, [tile(0, 4)], latest_size: latest_size)
   expect list_text(found.fetch) == "2/0:1 1/1:2 0/4:4 0/6:3"
   expect list_text(found.filled) == filled
 }

@@ -4,8 +4,8 @@
 import sim
 import tile_planner {
   Count, Height, Held, PlanError, Tile, TileCopy, Verification, plan_verification,
-  plan_verification_with_cache,
 }
+import ./helpers { Unreadable, either_verification }
 
 // Returns how many hashes each level of tiles has, from the leaves up.
 fn level_sizes(height: Int, size: Int) -> List<Int> {
@@ -135,21 +135,6 @@ fn model(
   expected
 }
 
-fn call<E>(
-  height: Int,
-  size: Int,
-  wanted: [Tile],
-  uses_cache: Bool,
-  held: readonly fn(Tile) -> Held fails E,
-  latest_size: Int? = none,
-) -> Verification {
-  if uses_cache {
-    plan_verification_with_cache(height, size, wanted, held, latest_size)
-  } else {
-    plan_verification(height, size, wanted, held, latest_size)
-  }
-}
-
 // Draws some of a tree's tiles, most of them near an end of a level, so that they share parents.
 fn draw_tiles(height: Int, size: Int) -> List<Tile> {
   sizes = level_sizes(height, size)
@@ -195,7 +180,14 @@ fn compare_with_model(height: Int, size: Int) {
   uses_cache = each(false, true)
   wanted = draw_tiles(height, size)
   latest: Int? = if each(false, true) { draw_latest_size(height, size) } else { none }
-  found = call(height, size, wanted, uses_cache, tile => Disk.widths(tile, height, size), latest)
+  found = either_verification(
+    height,
+    size,
+    wanted,
+    tile => Disk.widths(tile, height, size),
+    latest,
+    uses_cache,
+  )
   answers =
     Map.of(Disk.widths.calls, one => (one.args.tile, one.result else panic("there was no answer")))
   expect outline(found) == model(height, size, wanted, uses_cache, tile => answers[tile], latest)
@@ -205,10 +197,11 @@ fn compare_with_model(height: Int, size: Int) {
 
   // The order and repeats of the wanted tiles make no difference.
   reordered = wanted.reversed() + wanted
-  expect call(height, size, reordered, uses_cache, tile => answers[tile], latest) == found
+  expect either_verification(height, size, reordered, tile => answers[tile], latest, uses_cache)
+    == found
 
   // The latest size changes nothing but the widths to download.
-  expect call(height, size, wanted, uses_cache, tile => answers[tile])
+  expect either_verification(height, size, wanted, tile => answers[tile], none, uses_cache)
     == Verification { ..found, filled: [] }
 }
 
@@ -245,25 +238,22 @@ test "a plan follows the rules for every store of a tiny tree" {
   }
 }
 
-data Unreadable { tile: Tile }
-
 test "whichever needed tile goes wrong, the caller is told which and why" (
   height: Height,
   size: Entries,
   too_wide: Count,
 ) {
-  uses_cache = each(false, true)
   wanted = draw_tiles(height, size)
   bad = sim.one_of(needed_widths(height, size, wanted, _ => Held {}).keys())
 
   if each(false, true) {
-    expect call(height, size, wanted, uses_cache, tile => {
+    expect either_verification(height, size, wanted, tile => {
       if tile == bad { fail Unreadable { tile } }
       Held {}
     }) fails Unreadable(failure) and failure.tile == bad
   } else {
     width = max(too_wide, (1 << height) + 1)
-    expect call(height, size, wanted, uses_cache, tile => Held {
+    expect either_verification(height, size, wanted, tile => Held {
       verified: if tile == bad { width } else { 0 },
     }) fails PlanError(error) and error == :bad_held_width(bad, width)
   }
