@@ -1,6 +1,7 @@
 // What the tests in this folder share. They write a copy of a tile as "1/0:256", which is the tile
 // of level 1 and index 0, with a width of 256.
 
+import sim
 import tile_planner {
   Count, Held, Level, Plan, Request, Tile, TileCopy, Verification, nothing_held, plan,
   plan_trusting_cache, plan_verification, plan_verification_with_cache,
@@ -38,6 +39,20 @@ pub fn never_asked(_tile: Tile) -> Held { panic("the lookup was asked") }
 
 // What a lookup fails with.
 pub data Unreadable { tile: Tile }
+
+// The claims about a lookup only cover one that computes its answer. A lookup that calls this uses
+// a port, as one that reads files does, and may give another answer each time that it's asked.
+pub port Disk {
+  widths(tile: Tile, choices: List<Count>) readonly -> Held
+}
+
+pub data ChangingDisk {}
+
+pub ChangingDisk is Disk {
+  fn widths(self, _tile: Tile, choices: List<Count>) -> Held {
+    Held { verified: sim.one_of(choices), unverified: sim.one_of(choices) }
+  }
+}
 
 // Makes either of the two calls that plan a proof. A test that doesn't choose runs once for each.
 pub fn either_plan<E>(

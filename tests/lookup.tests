@@ -1,29 +1,17 @@
-// The claims about a lookup only cover one that computes its answer. This one uses a port, as a
-// lookup that reads files does, and may give another answer each time that it's asked.
+// Checks how a proof's plan uses a lookup that has a port.
 
-import sim
-import tile_planner { Count, Held, Plan, Request, Tile, TileCopy, plan, plan_trusting_cache }
-
-const height = 2
-
-port Disk {
-  widths(tile: Tile) readonly -> (Count, Count)
-}
-
-type ChangingDisk {}
-
-ChangingDisk is Disk {
-  fn widths(self, _tile: Tile) -> (Count, Count) {
-    (Sim.below((1 << height) + 1), Sim.below((1 << height) + 1))
-  }
-}
+import tile_planner { Count, Held, Plan, Request, TileCopy, plan }
+import ./helpers { ChangingDisk, Disk, either_plan }
 
 with Disk = ChangingDisk {}
 
-fn read_widths(tile: Tile) -> Held {
-  (verified, unverified) = Disk.widths(tile)
-  Held { verified, unverified }
+test "the lookup is asked once about each needed tile" {
+  found = plan(8, :inclusion(entry: 1000, size: 70_000), tile => Disk.widths(tile, [0]))
+  expect Disk.widths.calls.map(call => call.args.tile) == found.fetch.map(one => one.tile)
 }
+
+const height = 2
+const possible_widths: List<Count> = [0, 1, 2, 3, 4]
 
 test "the lookup is asked once about each needed tile, and the plan follows its answers" (
   a: Count,
@@ -32,11 +20,8 @@ test "the lookup is asked once about each needed tile, and the plan follows its 
   size = max(max(a, b), 1)
   request = each(Request.inclusion(min(a, b) % size, size), Request.consistency(min(a, b), size))
   trusts_cache = each(false, true)
-  found = if trusts_cache {
-    plan_trusting_cache(height, request, read_widths)
-  } else {
-    plan(height, request, read_widths)
-  }
+  found =
+    either_plan(height, request, tile => Disk.widths(tile, possible_widths), none, trusts_cache)
 
   // A client that holds nothing fetches every needed tile.
   from_nothing = plan(height, request)
@@ -46,7 +31,8 @@ test "the lookup is asked once about each needed tile, and the plan follows its 
   var expected = Plan { proof: from_nothing.proof }
   for at, published in from_nothing.fetch {
     tile = published.tile
-    (verified, unverified) = Disk.widths.calls[at].result else panic("the call had no answer")
+    Held { verified, unverified } =
+      Disk.widths.calls[at].result else panic("the call had no answer")
     ends = parts.filter(part => part.tile == tile).map(part => part.position + part.count)
     if ends.all(end => end <= verified) {
       expected.verified.push(TileCopy { tile, width: verified })

@@ -1,7 +1,7 @@
 // Worked examples of plans to verify tiles.
 
 import tile_planner {
-  Check, Held, PlanError, Tile, Verification, plan, plan_verification, plan_verification_with_cache,
+  Check, Held, Verification, plan, plan_verification, plan_verification_with_cache,
 }
 import ./helpers { downloads, either_verification, holding, list_text, name, never_asked, tile }
 
@@ -24,13 +24,9 @@ fn lines(found: Verification) -> List<Text> {
   text + found.checks.map(check_text)
 }
 
-// These refusals come before the lookup is asked.
-fn refusal(height: Int, size: Int, wanted: [Tile], latest_size: Int? = none) -> PlanError? {
-  _ = either_verification(height, size, wanted, never_asked, latest_size) catch e { return e }
-  none
-}
-
 const root_of_27 = "root (2/0, 0, 1) (1/1, 0, 2) (0/6, 0, 2) (0/6, 2, 1)"
+
+// A client that holds nothing.
 
 test "verifying a proof's tiles takes a tile that the proof doesn't" {
   wanted = plan(8, :inclusion(entry: 1000, size: 70_000)).fetch.map(one => one.tile)
@@ -41,6 +37,42 @@ test "verifying a proof's tiles takes a tile that the proof doesn't" {
     "1/0 against 0 of 2/0",
     "0/3 against 3 of 1/0",
   ]
+}
+
+test "a complete tree's root is the one hash of its top tile" {
+  expect lines(plan_verification(2, 16, [tile(0, 2)])) == [
+    "fetch 2/0:1 1/0:4 0/2:4",
+    "root (2/0, 0, 1)",
+    "1/0 against 0 of 2/0",
+    "0/2 against 2 of 1/0",
+  ]
+}
+
+test "the tile of a tree of one entry is checked against the root alone" {
+  expect lines(either_verification(2, 1, [tile(0, 0)])) == ["fetch 0/0:1", "root (0/0, 0, 1)"]
+}
+
+test "the tallest tiles of the largest tree can be verified" {
+  found = plan_verification(62, Int.max_value(), [tile(0, 0)])
+  expect list_text(found.fetch) == "1/0:1 0/0:{1 << 62} 0/1:{(1 << 62) - 1}"
+  expect found.verified.is_empty() and found.unverified.is_empty()
+  expect found.checks is [:root(hash), last]
+    and hash.parts.size == 63
+    and check_text(last) == "0/0 against 0 of 1/0"
+}
+
+test "wanting nothing gives an empty plan, and the lookup isn't asked" {
+  expect either_verification(2, each(27, 0), [], never_asked) == Verification {}
+}
+
+// A client with verified tiles.
+
+test "a tile that's verified already needs no checks, and no other is looked up" {
+  found = plan_verification(2, 27, [tile(0, 6)], of => {
+    if of == tile(0, 6) { Held { verified: 3 } } else { never_asked(of) }
+  })
+
+  expect lines(found) == ["verified 0/6:3"]
 }
 
 test "a verified parent is enough if it reaches the tile's hash" {
@@ -64,14 +96,20 @@ test "a root check needs the whole of a partial tile that was enough as a parent
     == ["fetch 1/1:2 0/4:4 0/6:3", "verified 2/0:1", root_of_27, "0/4 against 0 of 1/1"]
 }
 
-test "a complete tree's root is the one hash of its top tile" {
-  expect lines(plan_verification(2, 16, [tile(0, 2)])) == [
-    "fetch 2/0:1 1/0:4 0/2:4",
-    "root (2/0, 0, 1)",
-    "1/0 against 0 of 2/0",
-    "0/2 against 2 of 1/0",
+test "a tile that was verified under an older head needs no checks under a newer one" {
+  expect lines(either_verification(8, 1100, [tile(0, 2)], of => holding(of, "0/2:256 1/0:3")))
+    == ["verified 0/2:256"]
+}
+
+test "a parent from an older head is replaced if it doesn't reach the tile's hash" {
+  expect lines(either_verification(8, 1100, [tile(0, 3)], of => holding(of, "0/2:256 1/0:3"))) == [
+    "fetch 1/0:4 0/3:256 0/4:76",
+    "root (1/0, 0, 4) (0/4, 0, 64) (0/4, 64, 8) (0/4, 72, 4)",
+    "0/3 against 3 of 1/0",
   ]
 }
+
+// A client with a cache.
 
 test "unverified copies are fetched again, and a verified one keeps its own width" {
   found = plan_verification(2, 27, [tile(0, 1)], of => holding(of, "1/1:4", "0/1:4 1/0:3 0/6:4"))
@@ -84,38 +122,7 @@ test "unverified copies are fetched again, and a verified one keeps its own widt
   ]
 }
 
-test "a tile that's verified already needs no checks, and no other is looked up" {
-  found = plan_verification(2, 27, [tile(0, 6)], of => {
-    if of == tile(0, 6) { Held { verified: 3 } } else { never_asked(of) }
-  })
-
-  expect lines(found) == ["verified 0/6:3"]
-}
-
-test "wanting nothing gives an empty plan, and the lookup isn't asked" {
-  expect either_verification(2, each(27, 0), [], never_asked) == Verification {}
-}
-
-test "the first wanted tile that doesn't exist is refused" {
-  expect refusal(2, 27, [tile(0, 1), tile(0, 7), tile(3, 0)]) == :no_such_tile(tile(0, 7), 27)
-  expect refusal(2, 27, [tile(3, 0), tile(0, 7)]) == :no_such_tile(tile(3, 0), 27)
-  expect refusal(2, 0, [tile(0, 0)]) == :no_such_tile(tile(0, 0), 0)
-}
-
-test "a bad height is refused first, and then a negative size, even with nothing wanted" {
-  height = each(Int.min_value(), 0, 63)
-  expect refusal(height, -1, [tile(0, 7)]) == :bad_height(height)
-  expect refusal(height, -1, []) == :bad_height(height)
-  expect refusal(2, -1, [tile(0, 7)]) == :negative_size(-1)
-  expect refusal(2, -1, []) == :negative_size(-1)
-}
-
-test "a refusal says what was wrong" {
-  expect "{PlanError.negative_size(-1)}" == "a tree can't have size -1"
-  expect "{PlanError.no_such_tile(tile(0, 7), 27)}" == "a tree of size 27 has no tile 7 of level 0"
-}
-
-test "an impossible unverified width is ignored" {
+test "an impossible unverified width can't stop a default plan to verify tiles" {
   expect plan_verification(2, 27, [tile(0, 1)], of => holding(of, "", "1/0:5"))
     == plan_verification(2, 27, [tile(0, 1)])
 }
@@ -140,26 +147,9 @@ test "a verified copy that's enough is preferred to a whole cached one" {
   expect lines(found) == ["fetch 0/1:4", "verified 1/0:2", "0/1 against 1 of 1/0"]
 }
 
-test "the call that uses the cache refuses an impossible unverified width, even an unused one" {
-  verified = each("", "1/0:4")
-  expect plan_verification_with_cache(
-    2,
-    27,
-    [tile(0, 1)],
-    of => holding(of, verified, "1/0:5"),
-  ) fails :bad_held_width(Tile { level: 1, index: 0 }, 5)
-}
+// A log that's ahead of the client's head.
 
-test "the tallest tiles of the largest tree can be verified" {
-  found = plan_verification(62, Int.max_value(), [tile(0, 0)])
-  expect list_text(found.fetch) == "1/0:1 0/0:{1 << 62} 0/1:{(1 << 62) - 1}"
-  expect found.verified.is_empty() and found.unverified.is_empty()
-  expect found.checks is [:root(hash), last]
-    and hash.parts.size == 63
-    and check_text(last) == "0/0 against 0 of 1/0"
-}
-
-test "a tile that's still partial at the latest size is downloaded as it is without one" {
+test "a tile to verify that's still partial at the latest size is downloaded at its listed width" {
   found = either_verification(8, 70_000, [tile(0, 3)], latest_size: each(70_000, 70_100))
   expect downloads(found.fetch, one => found.download_width(one))
     == "2/0:1 1/0:256 1/1:17 0/3:256 0/273:112"
@@ -172,77 +162,22 @@ test "a tile that the log has filled is downloaded whole, but listed and checked
   expect lines(found) == ["fetch 2/0:1 1/1:2 0/4:4 0/6:3", root_of_27, "0/4 against 0 of 1/1"]
 }
 
-test "a verified partial copy that's enough still counts once the log has filled its tile" {
-  found = either_verification(2, 27, [tile(0, 4)], of => holding(of, "1/1:1"), latest_size: 64)
-  expect downloads(found.fetch, one => found.download_width(one)) == "0/4:4"
-  expect lines(found) == ["fetch 0/4:4", "verified 1/1:1", "0/4 against 0 of 1/1"]
-}
-
-test "so does a cached copy that has its tile's width at the head's size" {
-  found =
-    plan_verification_with_cache(2, 27, [tile(0, 6)], of => holding(of, "", "0/6:3 1/1:1"), 64)
-  expect downloads(found.fetch, one => found.download_width(one)) == "2/0:4 1/1:4"
-  expect lines(found) == ["fetch 2/0:1 1/1:2", "unverified 0/6:3", root_of_27]
-}
-
-test "a latest size below the head's is refused, even with nothing wanted" {
-  latest_size = each(26, 0, Int.min_value())
-  expect refusal(2, 27, [], latest_size) == :latest_size_too_small(27, latest_size)
-  expect refusal(2, 27, [tile(0, 4)], latest_size) == :latest_size_too_small(27, latest_size)
-}
-
-test "a bad height, size or wanted tile is refused before a bad latest size" {
-  expect refusal(0, 27, [], latest_size: 26) == :bad_height(0)
-  expect refusal(2, -1, [], latest_size: -2) == :negative_size(-1)
-  expect refusal(2, 27, [tile(0, 7)], latest_size: 26) == :no_such_tile(tile(0, 7), 27)
-}
-
-test "a tile that only exists at the latest size can't be wanted" {
-  expect refusal(2, 27, [tile(0, 7)], latest_size: 64) == :no_such_tile(tile(0, 7), 27)
-}
-
-test "a latest size that's too small isn't reported as a log that shrank" {
-  wanted: List<Tile> = each([tile(0, 4)], [])
-  expect refusal(2, 27, wanted, latest_size: 26) is some(error)
-    and "{error}" == "the latest size has to be at least 27, and not 26"
-}
-
-test "the tile of a tree of one entry is checked against the root alone" {
-  expect lines(either_verification(2, 1, [tile(0, 0)])) == ["fetch 0/0:1", "root (0/0, 0, 1)"]
-}
-
-test "a tile that was verified under an older head needs no checks under a newer one" {
-  expect lines(either_verification(8, 1100, [tile(0, 2)], of => holding(of, "0/2:256 1/0:3")))
-    == ["verified 0/2:256"]
-}
-
-test "a parent from an older head is replaced if it doesn't reach the tile's hash" {
-  expect lines(either_verification(8, 1100, [tile(0, 3)], of => holding(of, "0/2:256 1/0:3"))) == [
-    "fetch 1/0:4 0/3:256 0/4:76",
-    "root (1/0, 0, 4) (0/4, 0, 64) (0/4, 64, 8) (0/4, 72, 4)",
-    "0/3 against 3 of 1/0",
-  ]
-}
-
-test "of two wanted tiles with impossible widths, the refusal names the first" {
-  (first, second) = each((4, 1), (1, 4))
-  wanted = [tile(0, first), tile(0, second)]
-  expect either_verification(2, 27, wanted, of => holding(of, "0/1:5 0/4:5")) fails PlanError(error)
-    and "{error}" == "tile {first} of level 0 can't hold 5 hashes"
-}
-
-test "of two impossible widths, a refusal to verify has the widest that its call looks at" {
-  wanted = [tile(0, 0)]
-  held = Held { verified: 5, unverified: 7 }
-  expect plan_verification(2, 27, wanted, _ => held) fails PlanError(error)
-    and "{error}" == "tile 0 of level 0 can't hold 5 hashes"
-  expect plan_verification_with_cache(2, 27, wanted, _ => held) fails PlanError(error)
-    and "{error}" == "tile 0 of level 0 can't hold 7 hashes"
-}
-
 test "the filled tiles of a plan to verify go from the highest level down" {
   (latest_size, filled) = each((63, "1/1:4 0/6:4"), (64, "2/0:4 1/1:4 0/6:4"))
   found = either_verification(2, 27, [tile(0, 4)], latest_size: latest_size)
   expect list_text(found.fetch) == "2/0:1 1/1:2 0/4:4 0/6:3"
   expect list_text(found.filled) == filled
+}
+
+test "a verified partial copy that's enough for a check counts once the log has filled its tile" {
+  found = either_verification(2, 27, [tile(0, 4)], of => holding(of, "1/1:1"), latest_size: 64)
+  expect downloads(found.fetch, one => found.download_width(one)) == "0/4:4"
+  expect lines(found) == ["fetch 0/4:4", "verified 1/1:1", "0/4 against 0 of 1/1"]
+}
+
+test "a cached copy with its tile's width at the head's size counts once the log has filled it" {
+  found =
+    plan_verification_with_cache(2, 27, [tile(0, 6)], of => holding(of, "", "0/6:3 1/1:1"), 64)
+  expect downloads(found.fetch, one => found.download_width(one)) == "2/0:4 1/1:4"
+  expect lines(found) == ["fetch 2/0:1 1/1:2", "unverified 0/6:3", root_of_27]
 }

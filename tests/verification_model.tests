@@ -5,7 +5,7 @@ import sim
 import tile_planner {
   Count, Height, Held, PlanError, Tile, TileCopy, Verification, plan_verification,
 }
-import ./helpers { Unreadable, either_verification }
+import ./helpers { ChangingDisk, Disk, Unreadable, either_verification }
 
 // Returns how many hashes each level of tiles has, from the leaves up.
 fn level_sizes(height: Int, size: Int) -> List<Int> {
@@ -146,10 +146,15 @@ fn draw_tiles(height: Int, size: Int) -> List<Tile> {
   })
 }
 
-// Draws a possible width, which is often none, or within one of what's needed.
-fn draw_width(tile: Tile, height: Int, size: Int) -> Int {
+// Returns possible widths to draw from. Most are none, or within one of the tile's own.
+fn likely_widths(tile: Tile, height: Int, size: Int) -> List<Count> {
   whole = width_of(tile, height, size)
-  min(sim.one_of([0, 0, Sim.below(7), whole - 1, whole, whole + 1]), 1 << height)
+  var widths = List<Count>()
+  for small in 0..7 {
+    for width in [0, 0, small, whole - 1, whole, whole + 1] { widths.push(min(width, 1 << height)) }
+  }
+
+  widths
 }
 
 // Draws a latest size, which is often just enough to fill a partial tile, or one short of that.
@@ -158,20 +163,6 @@ fn draw_latest_size(height: Int, size: Int) -> Int {
   filled_at = (i128(tile.index) + 1) << ((tile.level + 1) * height)
   if filled_at > Int.max_value() { return Int.max_value() }
   sim.one_of([size, Int(filled_at) - 1, Int(filled_at), size + Sim.below(Int(filled_at) - size)])
-}
-
-// The claims about a lookup only cover one that computes its answer. This one uses a port, as a
-// lookup that reads files does, and would give another answer if it were asked again.
-port Disk {
-  widths(tile: Tile, height: Int, size: Int) readonly -> Held
-}
-
-type ChangingDisk {}
-
-ChangingDisk is Disk {
-  fn widths(self, tile: Tile, height: Int, size: Int) -> Held {
-    Held { verified: draw_width(tile, height, size), unverified: draw_width(tile, height, size) }
-  }
 }
 
 with Disk = ChangingDisk {}
@@ -184,7 +175,7 @@ fn compare_with_model(height: Int, size: Int) {
     height,
     size,
     wanted,
-    tile => Disk.widths(tile, height, size),
+    tile => Disk.widths(tile, likely_widths(tile, height, size)),
     latest,
     uses_cache,
   )
@@ -238,7 +229,7 @@ test "a plan follows the rules for every store of a tiny tree" {
   }
 }
 
-test "whichever needed tile goes wrong, the caller is told which and why" (
+test "whichever tile of a plan to verify goes wrong, the caller is told which and why" (
   height: Height,
   size: Entries,
   too_wide: Count,
