@@ -234,6 +234,6 @@ test/users.py adds the package to a new project, and tests these there:
 - `plan_trusting_cache` is listed as an opt-out, a program can ban it, and a restricted folder needs a grant to call it. The function behind it can't be called directly. A program that bans it can still call `plan_verification_with_cache`.
 - A lookup that reads a file works, and one that writes a file or changes a variable doesn't compile.
 
-test/mirror.sh plans 100,000 tiles at heights 1 and 8 in a built program, and at height 1 with a latest size, under a time limit. test/no_panic.sh proves that a program that says `must not panic` and `must terminate` can make all four calls.
+test/speed.sh plans 100,000 tiles at heights 1 and 8 in a built program, and at height 1 with a latest size, under a time limit. test/no_panic.sh proves that a program that says `must not panic` and `must terminate` can make all four calls.
 
 `stet prove --thorough` and `stet test --thorough --scripts` check all of this. The scripts need Python 3.11 or later. They don't run slow/file_lookup.sh, which proves the claims above in a program whose lookup reads files.

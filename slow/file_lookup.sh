@@ -5,13 +5,8 @@
 # Run it in the package's folder. It takes about a minute.
 
 set -eu
-package=$PWD
-project=$(mktemp -d)
-trap 'rm -rf "$project"' EXIT
-cd "$project"
+. test/support/scratch_project.sh
 
-stet new . tool empty
-stet add "$package" logs/tile_planner
 cat > src/main.stet <<'END'
 import io
 import logs/tile_planner { Held, Plan, Request, Tile, Verification, plan, plan_verification }

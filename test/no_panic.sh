@@ -5,13 +5,8 @@
 # It can take a minute, but the owner wants every change to pass it, so don't move it to slow/.
 
 set -eu
-package=$PWD
-project=$(mktemp -d)
-trap 'rm -rf "$project"' EXIT
-cd "$project"
+. test/support/scratch_project.sh
 
-stet new . tool empty
-stet add "$package" logs/tile_planner
 cat > src/main.stet <<'END'
 must not panic
 must terminate

@@ -1,16 +1,12 @@
 #!/bin/sh
-# Plans to verify 100,000 tiles in a built program, and fails if that takes more than seconds. The
-# tiles are out of order and spread over the largest tree, so at height 1 they need 4.7 million.
-# It does the same for a head that's so far behind that the log has filled every partial tile.
+# Checks the planner's speed. A built program plans to verify 100,000 tiles, and this fails if that
+# takes more than seconds. The tiles are out of order and spread over the largest tree, so at height
+# 1 they need 4.7 million. It does the same for a head that's so far behind that the log has filled
+# every partial tile.
 
 set -eu
-package=$PWD
-project=$(mktemp -d)
-trap 'rm -rf "$project"' EXIT
-cd "$project"
+. test/support/scratch_project.sh
 
-stet new . tool empty
-stet add "$package" logs/tile_planner
 cat > src/main.stet <<'END_OF_PROGRAM'
 import logs/tile_planner { Held, Tile, plan_verification, plan_verification_with_cache }
 
