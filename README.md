@@ -4,26 +4,30 @@ Works out which tiles of an append-only log's hash tree a client has to fetch to
 ## Using it
 Add this folder to your project with `stet add FOLDER logs/tile_planner`. It needs no grants.
 
-    import logs/tile_planner { Count, Held, Tile, plan }
+```stet proof
+import logs/tile_planner { Count, Held, Tile, plan }
 
-    fn main() {
-      // How many hashes the client has of each tile that it checked against a signed tree head.
-      verified: Map<Tile, Count> = Map.of_pairs([(Tile { level: 1, index: 0 }, 256)])
+fn main() {
+  // How many hashes the client has of each tile that it checked against a signed tree head.
+  verified: Map<Tile, Count> = Map.of_pairs([(Tile { level: 1, index: 0 }, 256)])
 
-      found = plan(8, :inclusion(entry: 1000, size: 70_000), tile => {
-        Held { verified: verified.get(tile) else 0 }
-      })
+  found = plan(8, :inclusion(entry: 1000, size: 70_000), tile => {
+    Held { verified: verified.get(tile) else 0 }
+  })
 
-      for wanted in found.fetch {
-        Console.print("level {wanted.tile.level}, tile {wanted.tile.index}, width {wanted.width}")
-      }
-    }
+  for wanted in found.fetch {
+    Console.print("level {wanted.tile.level}, tile {wanted.tile.index}, width {wanted.width}")
+  }
+}
+```
 
 That prints:
 
-    level 0, tile 3, width 256
-    level 1, tile 1, width 17
-    level 0, tile 273, width 112
+```text proof
+level 0, tile 3, width 256
+level 1, tile 1, width 17
+level 0, tile 273, width 112
+```
 
 The program in demo/ goes on to verify those tiles, read the proof out of them, use them again for another proof, and reject a tampered tile. It also shows a client whose head is behind a log that deletes the partial copies of full tiles. It's a project of its own, so run `stet add .. logs/tile_planner` there, and then `stet run`.
 
@@ -54,32 +58,36 @@ Checking the proof is up to you. One that checks out doesn't make its tiles veri
 ## Verifying tiles
 To make tiles count as verified, give the size of a tree head whose signature you've checked, and the tiles that you want:
 
-    import logs/tile_planner { Tile, plan_verification }
+```stet verifying
+import logs/tile_planner { Tile, plan_verification }
 
-    fn name(tile: Tile) -> Text { "{tile.level}/{tile.index}" }
+fn name(tile: Tile) -> Text { "{tile.level}/{tile.index}" }
 
-    fn main() {
-      found = plan_verification(8, 70_000, [Tile { level: 0, index: 3 }])
+fn main() {
+  found = plan_verification(8, 70_000, [Tile { level: 0, index: 3 }])
 
-      for one in found.fetch { Console.print("fetch {name(one.tile)}, width {one.width}") }
-      for check in found.checks {
-        Console.print(match check {
-          :root(hash) => "check the root, in {hash.parts.size} parts, against the head"
-          :parent(tile, parent, position) => "check {name(tile)} against hash {position} of {name(parent)}"
-        })
-      }
-    }
+  for one in found.fetch { Console.print("fetch {name(one.tile)}, width {one.width}") }
+  for check in found.checks {
+    Console.print(match check {
+      :root(hash) => "check the root, in {hash.parts.size} parts, against the head"
+      :parent(tile, parent, position) => "check {name(tile)} against hash {position} of {name(parent)}"
+    })
+  }
+}
+```
 
 It prints:
 
-    fetch 2/0, width 1
-    fetch 1/0, width 256
-    fetch 1/1, width 17
-    fetch 0/3, width 256
-    fetch 0/273, width 112
-    check the root, in 6 parts, against the head
-    check 1/0 against hash 0 of 2/0
-    check 0/3 against hash 3 of 1/0
+```text verifying
+fetch 2/0, width 1
+fetch 1/0, width 256
+fetch 1/1, width 17
+fetch 0/3, width 256
+fetch 0/273, width 112
+check the root, in 6 parts, against the head
+check 1/0 against hash 0 of 2/0
+check 0/3 against hash 3 of 1/0
+```
 
 **Verified tiles are taken to belong to this head's tree, so you must still check that your heads are consistent.** A tile that's checked against one that you verified under another head may never be compared with this head at all.
 
@@ -110,23 +118,27 @@ Read each tile only from the copy that's listed. The log or your cache may give 
 ## When the log is ahead of your head
 A log may delete a partial tile once that tile is full. So give `latest_size` whenever you know that the log has grown past the size that you're asking about, as from a newer tree head. It's the last argument of all four calls. If a partial tile turns out to be gone, get the log's newest size and plan again. Ask the log for each tile in `fetch` at the plan's `download_width`:
 
-    import logs/tile_planner { plan }
+```stet latest_size
+import logs/tile_planner { plan }
 
-    fn main() {
-      found = plan(8, :inclusion(entry: 1000, size: 70_000), latest_size: 70_144)
+fn main() {
+  found = plan(8, :inclusion(entry: 1000, size: 70_000), latest_size: 70_144)
 
-      for one in found.fetch {
-        width = found.download_width(one)
-        Console.print("download {one.tile.level}/{one.tile.index} at width {width}, and keep {one.width}")
-      }
-    }
+  for one in found.fetch {
+    width = found.download_width(one)
+    Console.print("download {one.tile.level}/{one.tile.index} at width {width}, and keep {one.width}")
+  }
+}
+```
 
 The log has filled the last tile, so this prints:
 
-    download 0/3 at width 256, and keep 256
-    download 1/0 at width 256, and keep 256
-    download 1/1 at width 17, and keep 17
-    download 0/273 at width 256, and keep 112
+```text latest_size
+download 0/3 at width 256, and keep 256
+download 1/0 at width 256, and keep 256
+download 1/1 at width 17, and keep 17
+download 0/273 at width 256, and keep 112
+```
 
 `download_width(one)` is 2^height if the tile is full at the latest size, and otherwise it's `one.width`. A `Plan` and a `Verification` both have it, and both list in `filled` the tiles for which it's more than `one.width`, at their full width. The rest of the plan is the same as without a latest size, including the widths in `fetch`.
 
@@ -143,31 +155,35 @@ A latest size below the size that you asked about (the newer one, for consistenc
 
 **Building a `Tile` or a `Held` with a number outside those limits panics, before the planner can refuse it.** Heights, sizes and entries can be any Int, and a bad one is refused. So test a held width from outside with `Count.of`, which gives none for a negative one, and a tile's numbers with `Level.of` and `Count.of`:
 
-    import logs/tile_planner { Count, Level, Tile, plan_verification }
+```stet outside_numbers
+import logs/tile_planner { Count, Level, Tile, plan_verification }
 
-    fn tile_of(level: Int, index: Int) -> Tile? {
-      Tile { level: try Level.of(level), index: try Count.of(index) }
-    }
+fn tile_of(level: Int, index: Int) -> Tile? {
+  Tile { level: try Level.of(level), index: try Count.of(index) }
+}
 
-    fn answer(level: Int, index: Int) -> Text {
-      tile = tile_of(level, index) else return "no tile has those numbers"
-      found = plan_verification(8, 1000, [tile]) catch e { return "{e}" }
-      "fetch " + found.fetch.map(one => "{one.tile.level}/{one.tile.index}:{one.width}").join(" ")
-    }
+fn answer(level: Int, index: Int) -> Text {
+  tile = tile_of(level, index) else return "no tile has those numbers"
+  found = plan_verification(8, 1000, [tile]) catch e { return "{e}" }
+  "fetch " + found.fetch.map(one => "{one.tile.level}/{one.tile.index}:{one.width}").join(" ")
+}
 
-    fn main() {
-      for (level, index) in [(63, 0), (-1, 0), (0, -1), (62, 0), (0, 1)] {
-        Console.print("{level}/{index}: {answer(level, index)}")
-      }
-    }
+fn main() {
+  for (level, index) in [(63, 0), (-1, 0), (0, -1), (62, 0), (0, 1)] {
+    Console.print("{level}/{index}: {answer(level, index)}")
+  }
+}
+```
 
 It turns down the first three itself, and prints:
 
-    63/0: no tile has those numbers
-    -1/0: no tile has those numbers
-    0/-1: no tile has those numbers
-    62/0: a tree of size 1000 has no tile 0 of level 62
-    0/1: fetch 1/0:3 0/1:256 0/3:232
+```text outside_numbers
+63/0: no tile has those numbers
+-1/0: no tile has those numbers
+0/-1: no tile has those numbers
+62/0: a tree of size 1000 has no tile 0 of level 62
+0/1: fetch 1/0:3 0/1:256 0/3:232
+```
 
 ## What's proved
 These hold for all arguments, as long as your lookup doesn't read files, log or use any other port. For one that does, see [where the proofs stop](#where-the-proofs-stop). The planner's own code can't panic or loop forever.

@@ -20,21 +20,15 @@ def stet(folder, *args):
     return subprocess.run(["stet", *args], cwd=folder, capture_output=True, text=True)
 
 
-def readme_block(after):
-    """Returns the indented block that follows the README's line with these words."""
-    readme = (PACKAGE / "README.md").read_text()
-    block = re.search(re.escape(after) + r".*\n\n((?:    .*\n|\n)+)", readme)[1]
-    return textwrap.dedent(block).rstrip() + "\n"
+def fenced_blocks(language):
+    """Returns README.md's blocks that open with ``` and then the language and a name, by name."""
+    return dict(re.findall(rf"(?ms)^```{language} (\w+)\n(.*?)^```$", README))
 
 
-def readme_blocks():
-    """Returns all of the README's indented blocks."""
-    readme = (PACKAGE / "README.md").read_text()
-    blocks = re.findall(r"(?m)^    .*\n(?:    .*\n|\n)*", readme)
-    return [textwrap.dedent(block) for block in blocks]
-
-
-EXAMPLE = readme_block(after="`stet add FOLDER logs/tile_planner`")
+# An example is a `stet` block, and what it prints is the `text` block with the same name.
+README = (PACKAGE / "README.md").read_text()
+EXAMPLES = fenced_blocks("stet")
+OUTPUTS = fenced_blocks("text")
 
 # What each call is asked to plan, which takes just the one tile of a tree of 7 entries.
 PROOF = "8, :inclusion(entry: 0, size: 7)"
@@ -102,23 +96,20 @@ class UserProject(unittest.TestCase):
         self.assertEqual(self.added.returncode, 0, output)
         self.assertNotIn("unproved guard", output)
 
-    def test_the_readme_example_prints_what_the_readme_says(self):
-        self.write("src/main.stet", EXAMPLE)
-        self.assertEqual(self.passes("run"), readme_block(after="That prints:"))
+    def test_the_readme_has_these_examples_and_no_other_program(self):
+        names = {"proof", "verifying", "latest_size", "outside_numbers"}
+        self.assertEqual(set(EXAMPLES), names)
+        self.assertEqual(set(OUTPUTS), names)
+        self.assertEqual(README.count("fn main"), len(names))
 
-    def test_the_readme_example_of_verifying_prints_what_the_readme_says(self):
-        self.write("src/main.stet", readme_block(after="and the tiles that you want:"))
-        self.assertEqual(self.passes("run"), readme_block(after="It prints:"))
-
-    def test_the_readme_example_of_a_latest_size_prints_what_the_readme_says(self):
-        self.write("src/main.stet", readme_block(after="at the plan's `download_width`:"))
-        self.assertEqual(self.passes("run"), readme_block(after="so this prints:"))
+    def test_each_readme_example_prints_what_the_readme_says(self):
+        for name, source in EXAMPLES.items():
+            with self.subTest(example=name):
+                self.write("src/main.stet", source)
+                self.assertEqual(self.passes("run"), OUTPUTS[name])
 
     def test_the_readme_example_turns_down_a_tile_that_cannot_be_named(self):
-        self.write("src/main.stet", readme_block(after="with `Level.of` and `Count.of`:"))
-        printed = self.passes("run")
-        self.assertEqual(printed, readme_block(after="and prints:"))
-        self.assertEqual(printed.splitlines(), [
+        self.assertEqual(OUTPUTS["outside_numbers"].splitlines(), [
             "63/0: no tile has those numbers",
             "-1/0: no tile has those numbers",
             "0/-1: no tile has those numbers",
@@ -128,16 +119,14 @@ class UserProject(unittest.TestCase):
 
     # Users copy the examples, and then give them numbers from outside.
     def test_no_readme_example_has_a_guard_that_could_stop_it(self):
-        programs = [block for block in readme_blocks() if "fn main" in block]
-        self.assertTrue(programs)
-        for source in programs:
-            with self.subTest(imports=source.splitlines()[0]):
+        for name, source in EXAMPLES.items():
+            with self.subTest(example=name):
                 self.write("src/main.stet", source)
                 guards = json.loads(self.passes("check", "-v", "--json"))["guards"]
                 self.assertEqual([one for one in guards if not one["proved"]], [])
 
     def test_the_limits_are_those_that_the_readme_gives(self):
-        self.write("src/main.stet", readme_block(after="with `Level.of` and `Count.of`:"))
+        self.write("src/main.stet", EXAMPLES["outside_numbers"])
         self.write("src/main.tests", """
             import logs/tile_planner { Held }
 
@@ -157,7 +146,7 @@ class UserProject(unittest.TestCase):
         self.passes("test", "--thorough")
 
     def test_the_package_needs_no_grants(self):
-        self.write("src/main.stet", EXAMPLE)
+        self.write("src/main.stet", EXAMPLES["proof"])
         self.assertIn("`logs/tile_planner` only computes.", self.passes("needs"))
 
     def test_the_demo_passes_its_proofs_and_tests(self):
