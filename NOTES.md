@@ -30,7 +30,6 @@ Of README.md and the demo:
 
 ## Other rules
 - Consistency from size 0 needs no hashes and no tiles, since the empty tree is a prefix of every tree.
-- A proof's plan leaves out the hashes that the client already has: the entry's own in an inclusion proof, and the old root in a consistency proof.
 - A held tile doesn't stand in for its hash in the tile above. At height 8, a client that holds both leaf tiles of a tree of 512 entries is still told to fetch the tile above them.
 - A held copy from a smaller or a larger tree counts if it has all the hashes that are needed from that tile. Otherwise the tile is fetched, and all of them are read from the new copy.
 - To verify tiles, a wanted tile is needed whole, and the tile above a checked one is needed up to that one's hash. The root check needs every partial tile whole.

@@ -97,7 +97,7 @@ class UserProject(unittest.TestCase):
         self.assertNotIn("unproved guard", output)
 
     def test_the_readme_has_these_examples_and_no_other_program(self):
-        names = {"proof", "verifying", "latest_size", "outside_numbers"}
+        names = {"main_job", "proof", "verifying", "latest_size", "outside_numbers"}
         self.assertEqual(set(EXAMPLES), names)
         self.assertEqual(set(OUTPUTS), names)
         self.assertEqual(README.count("fn main"), len(names))
@@ -107,6 +107,52 @@ class UserProject(unittest.TestCase):
             with self.subTest(example=name):
                 self.write("src/main.stet", source)
                 self.assertEqual(self.passes("run"), OUTPUTS[name])
+
+    def test_the_readme_example_of_the_main_job_keeps_only_checked_hashes(self):
+        self.write("src/main.stet", EXAMPLES["main_job"])
+        self.write("src/main.tests", """
+            import system { FakeStdout }
+
+            with Console = FakeStdout.new()
+
+            const all = [
+              Tile { level: 1, index: 0 }, Tile { level: 0, index: 0 }, Tile { level: 0, index: 1 },
+            ]
+
+            fn true_copy(tile: Tile) -> List<Hash> { download_from_log(tile, 4) }
+
+            // The log sends these hashes for one tile, and is honest about the others.
+            fn verify_with(sent: [Hash], bad: Tile, edit verified: Tiles) {
+              head = Head { size: 7, root: root_of(leaves()) }
+              verify_tiles(all, head, edit verified, (tile, _) => {
+                if tile == bad { copy sent } else { true_copy(tile) }
+              })
+            }
+
+            test "a wider copy is cut" {
+              tile = each(all)
+              var verified = Tiles()
+              verify_with(true_copy(tile) + [leaf_hash(-1)], tile, edit verified)
+              expect verified == Map.of(all, one => (one, true_copy(one)))
+            }
+
+            test "a narrower copy is rejected, even if it has the true tile's root" {
+              tile = each(all[1], all[2])
+              var verified = Tiles()
+              folded = true_copy(tile).chunks(2).map(root_of)
+              expect verify_with(folded, tile, edit verified) fails CheckFailed {}
+              expect verified.is_empty()
+            }
+
+            test "no tile is kept if a hash is forged" {
+              tile = each(all)
+              var sent = true_copy(tile), verified = Tiles()
+              sent[each(0..sent.size)] = leaf_hash(-1)
+              expect verify_with(sent, tile, edit verified) fails CheckFailed {}
+              expect verified.is_empty()
+            }
+        """)
+        self.passes("test", "--thorough")
 
     def test_the_readme_example_turns_down_a_tile_that_cannot_be_named(self):
         self.assertEqual(OUTPUTS["outside_numbers"].splitlines(), [
