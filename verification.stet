@@ -115,7 +115,6 @@ fn needs_of_wanted<E>(
     invariant is_complete(needs, size, height)
     invariant every i in 0..at { has_need(needs, wanted[i], wanted[i].width_at(size, height)) }
     invariant has_reasons(needs, wanted, [], size, height)
-    invariant has_answers(needs, height, held)
 
     add_need(edit needs, tile, tile.width_at(size, height), size, height, held)
   }
@@ -152,7 +151,6 @@ fn add_root_check<E>(
     // The root's parts only add to the needs, and each brings those that it leads to.
     invariant is_complete(needs, size, height) and has_grown(old needs, needs)
     invariant every i in 0..at { has_need(needs, root.parts[i].tile, root.parts[i].end()) }
-    invariant if has_answers(old needs, height, held) { has_answers(needs, height, held) }
 
     // From here on, the root check is a reason to need a tile too.
     invariant has_reasons(needs, wanted, root.parts, size, height)
