@@ -414,7 +414,7 @@ test/speed.sh plans 100,000 tiles at heights 1 and 8 in a built program, and at 
 `stet prove --thorough` and `stet test --thorough --scripts` check all of this. The scripts need Python 3.11 or later. They don't run slow/file_lookup.sh, which proves the claims above in a program whose lookup reads files.
 
 ## Finding your way in the code
-tile_planner.stet has the four calls. A module's promises are in a file whose name ends in _rules.stet, and the longer arguments for them are in proofs/.
+tile_planner.stet has the four calls. The rules that they claim are in the files whose names end in _rules.stet, and the longer proofs of those are in proofs/.
 
 | Files | What they do |
 |-|-|
